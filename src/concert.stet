@@ -1,0 +1,68 @@
+// A concert, and what it means for a running order to work. A piece is named by its position in
+// `Concert.pieces`, an order is a list of those, and slots are counted from 0.
+
+pub const max_pieces = 16
+
+// The cast holds a key for each dancer, so that two spellings of one name are equal.
+pub data Piece { title: Text, cast: Set<Text> }
+
+// How one piece may stand to another.
+pub type Relation = before | after | right_before | right_after | next_to
+
+// Whether a piece stands in this relation to another, given whether it's the earlier of the two,
+// and whether they run back to back.
+pub table holds(relation: Relation, is_earlier: Bool, is_adjacent: Bool) -> Bool {
+  :before       | true  | _    => true
+  :after        | false | _    => true
+  :right_before | true  | true => true
+  :right_after  | false | true => true
+  :next_to      | _     | true => true
+  _             | _     | _    => false
+}
+
+pub type Place = slots(first: Int, last: Int) | relative(Relation, other: Int)
+
+// Says where a piece has to be, or where it mustn't be. Rules and requests are both conditions.
+pub data Condition { piece: Int, place: Place, is_wanted: Bool = true }
+
+pub data Concert {
+  pieces: List<Piece>,
+  intermission: Int?,  // The number of pieces before it.
+  rules: List<Condition>,
+} where 1 <= pieces.size <= max_pieces
+
+// Returns the same concert with more conditions to meet.
+pub fn Concert.with_rules(self, more: [Condition]) -> Concert {
+  Concert { ..self, rules: @rules + more }
+}
+
+// Whether the rules let a piece take a slot, wherever the others are.
+pub fn Concert.may_take(self, piece: Int, slot: Int) -> Bool {
+  @rules.all(rule => rule.lets_take(piece, slot))
+}
+
+// Whether the casts and the rules let one piece run before another, either back to back or not.
+pub fn Concert.may_precede(self, earlier: Int, later: Int, is_adjacent: Bool) -> Bool {
+  require 0 <= earlier < @pieces.size, 0 <= later < @pieces.size
+
+  if is_adjacent and @pieces[earlier].cast.has_any(@pieces[later].cast) { return false }
+  @rules.all(rule => rule.lets_precede(earlier, later, is_adjacent))
+}
+
+fn Condition.lets_take(self, piece: Int, slot: Int) -> Bool {
+  :slots(first, last) = @place else return true
+  piece != @piece or (first <= slot <= last) == @is_wanted
+}
+
+fn Condition.lets_precede(self, earlier: Int, later: Int, is_adjacent: Bool) -> Bool {
+  :relative(relation, other) = @place else return true
+  if @piece == earlier and other == later {
+    return holds(relation, true, is_adjacent) == @is_wanted
+  }
+
+  if @piece == later and other == earlier {
+    return holds(relation, false, is_adjacent) == @is_wanted
+  }
+
+  true
+}

@@ -1,0 +1,45 @@
+// Counts a concert's orders without listing them. Sixteen pieces have some 21 trillion orders, but
+// how one can go on depends only on which pieces have run and which ran last. So it's enough to
+// count the ways to finish from each of those half a million states.
+import ./concert { Concert, max_pieces }
+import ./moves { Moves }
+import ./piece_set { PieceSet }
+
+pub type Orders {
+  moves: Moves,
+  // The ways to finish, by the bits of the set that has run, and then by the last piece.
+  endings: List<[Int; max_pieces]>,
+}
+
+pub fn Orders.of(concert: Concert) -> Orders {
+  moves = Moves.of(concert)
+  size = moves.size()
+  var endings = List.filled(1 << size, [0; max_pieces])
+
+  // Adding a piece to a set makes its bits larger, so each set needs only those already counted.
+  for bits in reverse 0..endings.size {
+    done = PieceSet { bits: u16(bits) }
+    for last in 0..size {
+      if bits == 0 or done.has(last) {
+        endings[bits][last] = count_endings(moves, endings, done, last)
+      }
+    }
+  }
+
+  Orders { moves, endings }
+}
+
+fn count_endings(moves: Moves, endings: [[Int; max_pieces]], done: PieceSet, last: Int) -> Int {
+  if done.size() == moves.size() { return 1 }
+  var count = 0
+  for next in 0..moves.size() {
+    if moves.allows(done, last, next) { count += endings[done.plus(next).bits][next] }
+  }
+
+  count
+}
+
+pub fn Orders.total(self) -> Int { @endings[0][0] }
+
+// Returns the number of orders that work.
+pub fn count(concert: Concert) -> Int { Orders.of(concert).total() }

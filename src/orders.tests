@@ -1,0 +1,40 @@
+import ./concert { Condition }
+import ./model { Sketch, Wish, concert_of, solos, working_orders }
+
+const sixteen_factorial = 20_922_789_888_000
+
+test "the count is the number of orders that the model lists" (sketch: Sketch, rules: List<Wish>) {
+  // Many rules at once seldom leave an order, so try the first few as well.
+  concert = sketch.concert(rules.first_items(each(0, 1, 2, 3, rules.size)))
+  expect count(concert) == working_orders(concert).size
+}
+
+test "only the intermission excuses a shared dancer" {
+  expect count(concert_of(["ana"])) == 1
+  expect count(concert_of(["ana", "ana"])) == 0
+  expect count(concert_of(["ana", "ana"], intermission: 1)) == 2
+  expect count(concert_of(["ana", "ana ben", "cleo"])) == 2
+  expect count(concert_of(["ana", "ana", "ana"], intermission: 1)) == 0
+}
+
+test "pieces on either side of the intermission aren't next to each other" {
+  apart = Condition { piece: 0, place: :relative(:next_to, 1), is_wanted: false }
+  expect count(concert_of(["ana", "ben"], rules: [apart])) == 0
+  expect count(concert_of(["ana", "ben"], intermission: 1, rules: [apart])) == 2
+}
+
+test "sixteen pieces have the counts that are known for them" {
+  expect count(concert_of(solos())) == sixteen_factorial
+
+  earlier = Condition { piece: 15, place: :relative(:before, 0) }
+  expect count(concert_of(solos(), rules: [earlier])) == sixteen_factorial / 2
+
+  // Two companies of eight have to take turns, and either may open each half.
+  companies = List.filled_by(16, piece => if piece < 8 { "ana" } else { "ben" })
+  expect count(concert_of(companies)) == 2 * 40_320 * 40_320
+  expect count(concert_of(companies, intermission: 8)) == 4 * 40_320 * 40_320
+
+  // Each piece shares a dancer with the next one, which is Hertzsprung's problem (OEIS A002464).
+  chain = List.filled_by(16, piece => "d{piece} d{piece + 1}")
+  expect count(concert_of(chain.map(cast => cast[..]))) == 2_806_878_055_610
+}

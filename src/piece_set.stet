@@ -1,0 +1,42 @@
+// A set of pieces, with one bit for each.
+import ./concert { max_pieces }
+
+pub data PieceSet { bits: u16 = 0 }
+
+// Returns the set of those pieces below `count` that pass a test.
+pub fn PieceSet.matching(count: Int, is_member: fn(Int) -> Bool) -> PieceSet {
+  require 0 <= count <= max_pieces
+
+  var set = PieceSet {}
+  for piece in 0..count {
+    if is_member(piece) { set = set.plus(piece) }
+  }
+
+  set
+}
+
+pub fn PieceSet.size(self) -> Int { @bits.count_ones() }
+
+pub fn PieceSet.has(self, piece: Int) -> Bool {
+  require 0 <= piece < max_pieces
+
+  ((@bits >> piece) & 1) == 1
+}
+
+pub fn PieceSet.plus(self, piece: Int) -> PieceSet {
+  require 0 <= piece < max_pieces
+
+  PieceSet { bits: @bits | (u16(1) << piece) }
+}
+
+pub fn PieceSet.minus(self, piece: Int) -> PieceSet {
+  require 0 <= piece < max_pieces
+
+  PieceSet { bits: @bits & ~(u16(1) << piece) }
+}
+
+pub fn PieceSet.overlaps(self, other: PieceSet) -> Bool { (@bits & other.bits) != 0 }
+
+expect PieceSet.matching(16, piece => piece % 5 == 0).size() == 4
+expect PieceSet {}.plus(15).has(15) and not PieceSet {}.plus(15).minus(15).has(15)
+expect not PieceSet {}.plus(1).overlaps(PieceSet {}.plus(2))
