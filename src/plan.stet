@@ -1,0 +1,156 @@
+// Reads the producer's file. Its lines may come in any order, and look like this:
+//
+//     piece Tidal: Ana, Ben
+//     intermission after 4
+//     rule: Tidal is not next to Ember
+//     request Maya: Tidal opens the second half
+import unicode
+import ./concert { Concert, Condition, Piece, max_pieces }
+import ./names
+import ./wording
+
+pub data Request { choreographer: Text, sentence: Text, condition: Condition }
+
+pub data Plan {
+  concert: Concert,
+  requests: List<Request>,
+  dancers: Map<Text, Text>,  // Each dancer's key, and the name as it was first spelled.
+}
+
+pub data Error { line_number: Int?, message: Text }
+
+// What the lines say. Sentences and the intermission can't be checked until every piece is known.
+type Draft {
+  pieces: List<Piece> = [],
+  dancers: Map<Text, Text> = Map(),
+  intermission: Intermission? = none,
+  sentences: List<Sentence> = [],
+}
+
+type Intermission { line_number: Int, after: Int }
+
+// A rule has no choreographer.
+type Sentence { line_number: Int, choreographer: Text?, text: Text }
+
+type BadLine { message: Text }
+
+pub fn parse(text: Str) -> Plan {
+  var draft = Draft {}
+  for index, line in text.lines() {
+    line_number = index + 1
+    draft.add_line(line_number, line) catch e { fail Error { line_number, message: e.message } }
+  }
+
+  draft.finish()
+}
+
+fn refuse(message: Str) -> never { fail BadLine { message } }
+
+fn Draft.add_line(edit self, line_number: Int, typed: Str) {
+  // Refusing these also makes every name safe to print.
+  if typed.chars.any(char => char != '\t' and char.is_unsafe_to_print()) {
+    refuse("this line has a control character")
+  }
+
+  line = names.tidy(typed)
+  if line.is_empty() or line.starts_with("#") { return }
+  (keyword, rest) = unicode.split_prefix_where(line, char => unicode.is_letter(char))
+  match keyword.lower_ascii() {
+    "piece" => @add_piece(rest)
+    "intermission" => @set_intermission(line_number, rest)
+    "rule" => @add_rule(line_number, rest)
+    "request" => @add_request(line_number, rest)
+    else => refuse("a line has to start with piece, intermission, rule, request or #")
+  }
+}
+
+fn Draft.add_piece(edit self, text: Str) {
+  (before, after) = text.cut_last(':')
+  title = before.trim()
+  key = names.key(title)
+  if after is not some(cast) or key.is_empty() {
+    refuse("expected \"piece TITLE: DANCER, DANCER\"")
+  }
+
+  if @pieces.any(piece => names.key(piece.title) == key) {
+    refuse("there's already a piece called \"{title}\"")
+  }
+
+  if @pieces.size == max_pieces { refuse("a concert can have at most {max_pieces} pieces") }
+  var piece = Piece { title, cast: Set() }
+  if not cast.is_blank() {
+    for name in cast.split(',') { piece.cast.add(@add_dancer(name.trim())) }
+  }
+
+  @pieces.push(piece)
+}
+
+// Returns the dancer's key.
+fn Draft.add_dancer(edit self, name: Str) -> Text {
+  key = names.key(name)
+  if key.is_empty() { refuse("a dancer's name is missing") }
+
+  // Taking "Ana and Ben" or "Ben # injured" for a new dancer would hide Ben's costume change.
+  if key.find_in(not_in_names) is not none or key.words().has("and") {
+    refuse("\"{name}\" doesn't look like one name: list only names, with commas between them")
+  }
+
+  _ = @dancers.get_or_insert(key, name)
+  key
+}
+
+const not_in_names = ascii_set("#;&/")
+
+fn Draft.set_intermission(edit self, line_number: Int, text: Str) {
+  if @intermission is not none { refuse("the show already has an intermission") }
+  after = text.lower_ascii().strip_prefix(" after ")?.to_int()
+    else refuse("expected \"intermission after NUMBER\"")
+  @intermission = Intermission { line_number, after }
+}
+
+fn Draft.add_rule(edit self, line_number: Int, text: Str) {
+  sentence = text.trim().strip_prefix(":") else refuse("expected \"rule: SENTENCE\"")
+  @sentences.push(Sentence { line_number, choreographer: none, text: sentence.trim() })
+}
+
+fn Draft.add_request(edit self, line_number: Int, text: Str) {
+  (choreographer, after) = text.cut(':')
+  if after is not some(sentence) or choreographer.is_blank() {
+    refuse("expected \"request CHOREOGRAPHER: SENTENCE\"")
+  }
+
+  @sentences.push(Sentence {
+    line_number,
+    choreographer: choreographer.trim(),
+    text: sentence.trim(),
+  })
+}
+
+fn Draft.finish(self) -> Plan {
+  if @pieces.is_empty() {
+    fail Error { line_number: none, message: "there are no pieces" }
+  }
+
+  if @intermission is some(intermission) and not (0 < intermission.after < @pieces.size) {
+    fail Error {
+      line_number: intermission.line_number,
+      message: "the intermission has to come between two pieces, and the show has {@pieces.size}",
+    }
+  }
+
+  var concert = Concert { pieces: @pieces, intermission: @intermission?.after, rules: [] }
+  var requests = List<Request>()
+  for sentence in @sentences {
+    condition = wording.read_condition(concert, sentence.text) catch mistake {
+      fail Error { line_number: sentence.line_number, message: mistake.message() }
+    }
+
+    if sentence.choreographer is some(choreographer) {
+      requests.push(Request { choreographer, sentence: sentence.text, condition })
+    } else {
+      concert.rules.push(condition)
+    }
+  }
+
+  Plan { concert, requests, dancers: @dancers }
+}

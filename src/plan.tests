@@ -1,0 +1,84 @@
+const every_kind_of_line = """
+  # Lines may name a piece before it's listed.
+  Request Maya Okafor: Ember opens the second half
+  rule: Study #2: Water is not next to Ember
+
+  piece Study #2: Water: Ana  Ruiz, Ben
+  piece Ember: ana ruiz , Cleo, Cleo
+  PIECE Film:
+  intermission after 1
+  """
+
+test "every kind of line is read" {
+  ending = each("\n", "\r\n")
+  expect parse(every_kind_of_line.replace("\n", ending)) == Plan {
+    concert: Concert {
+      pieces: [
+        Piece { title: "Study #2: Water", cast: Set.of(["ana ruiz", "ben"]) },
+        Piece { title: "Ember", cast: Set.of(["ana ruiz", "cleo"]) },
+        Piece { title: "Film", cast: Set() },
+      ],
+      intermission: 1,
+      rules: [Condition { piece: 0, place: :relative(:next_to, 1), is_wanted: false }],
+    },
+    requests: [
+      Request {
+        choreographer: "Maya Okafor",
+        sentence: "Ember opens the second half",
+        condition: Condition { piece: 1, place: :slots(1, 1) },
+      },
+    ],
+    dancers: Map.of_pairs([("ana ruiz", "Ana Ruiz"), ("ben", "Ben"), ("cleo", "Cleo")]),
+  }
+}
+
+// Returns the error for some lines that follow two good ones.
+fn error_in(lines: Str) -> Text {
+  _ = parse("piece A: Ana\npiece B: Ben\n{lines}") catch e {
+    return "{e.line_number else panic("the error has no line")}: {e.message}"
+  }
+
+  "no error"
+}
+
+test "a line that isn't understood is refused, with its number" {
+  expect error_in("Cleo, Dev")
+    == "3: a line has to start with piece, intermission, rule, request or #"
+  expect error_in(each("piece C", "piece: Cleo")) == "3: expected \"piece TITLE: DANCER, DANCER\""
+  expect error_in("\npiece a: Cleo") == "4: there's already a piece called \"a\""
+  expect error_in("rule A opens the show") == "3: expected \"rule: SENTENCE\""
+  expect error_in(each("request Maya", "request: A opens the show"))
+    == "3: expected \"request CHOREOGRAPHER: SENTENCE\""
+  expect error_in("request Maya: A is before C") == "3: there's no piece called \"c\""
+  expect error_in("# old line endings\rpiece C: Cleo") == "3: this line has a control character"
+}
+
+test "a cast that could hide a dancer is refused" {
+  name = each("Ana and Ben", "Ana & Ben", "Ana; Ben", "Ana/Ben", "Ben # injured", "and Ben")
+  expect error_in("piece C: Cleo, {name}")
+    == "3: \"{name}\" doesn't look like one name: list only names, with commas between them"
+  expect error_in("piece C: Cleo,") == "3: a dancer's name is missing"
+  expect error_in("piece C: Sandy Anderson") == "no error"
+}
+
+test "there's at most one intermission, and it's between two pieces" {
+  expect error_in("intermission after {each(-1, 0, 2)}")
+    == "3: the intermission has to come between two pieces, and the show has 2"
+  expect error_in("intermission after A") == "3: expected \"intermission after NUMBER\""
+  expect error_in("intermission after 1\nintermission after 1")
+    == "4: the show already has an intermission"
+}
+
+test "a concert has from one to sixteen pieces" {
+  expect parse("# nothing yet") fails Error { line_number: none, .. }
+  more = List.filled_by(15, index => "piece P{index}: Cleo")
+  expect error_in(more[..14].join("\n")) == "no error"
+  expect error_in(more.join("\n")) == "17: a concert can have at most 16 pieces"
+}
+
+test "a damaged file is read or refused, without a panic" (at: u16, removed: u8, added: Text) {
+  bytes = every_kind_of_line.bytes
+  start = Int(at) % bytes.size
+  end = min(start + removed % 8, bytes.size)
+  _ = parse(concat([bytes[..start], added, bytes[end..]]).utf8_lossy()) catch _ { return }
+}
