@@ -19,6 +19,12 @@ pub data Plan {
 
 pub data Error { line_number: Int?, message: Text }
 
+pub Error is Shown {
+  fn text(self) -> Text {
+    if @line_number is some(number) { "line {number}: {@message}" } else { @message }
+  }
+}
+
 // What the lines say. Sentences and the intermission can't be checked until every piece is known.
 type Draft {
   pieces: List<Piece> = [],

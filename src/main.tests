@@ -1,0 +1,51 @@
+// These tests run the real main on a simulated machine.
+import server/scenarios { CommandResult, run_command, write_file }
+
+const trio = """
+  piece Ash: Ana, Ben
+  piece Birch: ben, Cleo
+  piece Cedar: Dev
+  intermission after 1
+  rule: Cedar does not close the show
+  """
+
+fn with_tool(scene: fn()) {
+  scenarios.run(main, autostart: false, files: [("trio", trio)], scene)
+}
+
+fn refusal(message: Str) -> CommandResult {
+  CommandResult { exit_code: 2, stderr: "running-orders: {message}\n" }
+}
+
+test "the whole report, from a file or standard input" with scenarios {
+  expected = """
+    3 pieces, 4 dancers and an intermission after slot 1.
+    In only one piece (check the spelling): Ana, Cleo, Dev
+
+    ORDERS
+    6  in all
+    4  with time for every costume change
+    2  and with 1 rule
+
+    """
+  with_tool(() => {
+    expect run_command("trio") == CommandResult { stdout: expected }
+    expect run_command("", input: trio) == CommandResult { stdout: expected }
+  })
+}
+
+test "input that can't be used is refused" with scenarios {
+  with_tool(() => {
+    expect run_command("absent") == refusal("\"absent\": no such file or folder")
+    expect run_command("", input: "") == refusal("there are no pieces")
+    expect run_command("", input: "{trio}\nrule: Ash is before Oak")
+      == refusal("line 6: there's no piece called \"oak\"")
+
+    write_file("latin1", concat(["piece Caf", [0xe9], ": Ana"]))
+    expect run_command("latin1") == refusal("the text isn't UTF-8")
+  })
+}
+
+test "the help lists the wordings" with scenarios {
+  with_tool(() => { expect run_command("--help").stdout.contains("right before") })
+}
