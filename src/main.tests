@@ -27,10 +27,34 @@ test "the whole report, from a file or standard input" with scenarios {
     4  with time for every costume change
     2  and with 1 rule
 
+    ORDERS WITH EACH PIECE IN EACH SLOT
+    Piece  Slot 1  Slot 2  Slot 3  Total
+    Ash         1       0       1      2
+    Birch       1       0       1      2
+    Cedar       0       2       0      2
+    Total       2       2       2
+
     """
   with_tool(() => {
     expect run_command("trio") == CommandResult { stdout: expected }
     expect run_command("", input: trio) == CommandResult { stdout: expected }
+  })
+}
+
+test "a concert with no order has no grid" with scenarios {
+  expected = """
+    2 pieces, 1 dancer and no intermission.
+
+    ORDERS
+    2  in all
+    0  with time for every costume change
+
+    No order works. Change a cast, a rule or the intermission.
+
+    """
+  with_tool(() => {
+    expect run_command("", input: "piece A: Ana\npiece B: Ana")
+      == CommandResult { stdout: expected }
   })
 }
 

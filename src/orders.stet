@@ -43,3 +43,27 @@ pub fn Orders.total(self) -> Int { @endings[0][0] }
 
 // Returns the number of orders that work.
 pub fn count(concert: Concert) -> Int { Orders.of(concert).total() }
+
+// Returns how many orders put each piece in each slot, as `grid[piece][slot]`. The orders that
+// make one move are the ways to begin before it, times the ways to finish after it.
+pub fn Orders.grid(self) -> List<List<Int>> {
+  size = @moves.size()
+  var grid = List.filled(size, List.filled(size, 0))
+  var beginnings = List.filled(@endings.size, [0; max_pieces])
+  beginnings[0][0] = 1
+  for bits in 0..@endings.size {
+    done = PieceSet { bits: u16(bits) }
+    for last in 0..size {
+      ways = beginnings[bits][last]
+      if ways == 0 { continue }
+      for next in 0..size {
+        if not @moves.allows(done, last, next) { continue }
+        after = done.plus(next).bits
+        beginnings[after][next] += ways
+        grid[next][done.size()] += ways * @endings[after][next]
+      }
+    }
+  }
+
+  grid
+}

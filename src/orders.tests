@@ -38,3 +38,24 @@ test "sixteen pieces have the counts that are known for them" {
   chain = List.filled_by(16, piece => "d{piece} d{piece + 1}")
   expect count(concert_of(chain.map(cast => cast[..]))) == 2_806_878_055_610
 }
+
+test "the grid counts the model's orders, cell by cell" (sketch: Sketch, rules: List<Wish>) {
+  concert = sketch.concert(rules.first_items(each(0, 1, 2, 3)))
+  listed = working_orders(concert)
+  expect Orders.of(concert).grid() == List.filled_by(
+    sketch.size(),
+    piece => List.filled_by(sketch.size(), slot => listed.count(order => order[slot] == piece)),
+  )
+}
+
+test "at sixteen pieces, every row and column sums to the total" {
+  casts = List.filled_by(16, piece => "a{piece % 5} b{piece / 3}")
+  earlier = Condition { piece: 15, place: :relative(:before, 2) }
+  counted = Orders.of(concert_of(casts.map(cast => cast[..]), intermission: 7, rules: [earlier]))
+  grid = counted.grid()
+  expect counted.total() > 0
+  for index in 0..16 {
+    expect grid[index].sum() == counted.total()
+    expect grid.sum(row => row[index]) == counted.total()
+  }
+}

@@ -1,13 +1,21 @@
 // Words the report. People count slots from 1.
 import unicode
-import unicode/wrapping
 import ./concert { Concert }
-import ./orders
+import ./layout { Column, paragraph }
+import ./orders { Orders }
 import ./plan { Plan }
 
-const page_width = 100
+pub fn write(plan: Plan) -> Text {
+  counted = Orders.of(plan.concert)
+  var sections: List<Text> = [summary(plan), counts(plan.concert, counted.total())]
+  if counted.total() == 0 {
+    sections.push("No order works. Change a cast, a rule or the intermission.\n")
+  } else {
+    sections.push(grid(plan.concert, counted))
+  }
 
-pub fn write(plan: Plan) -> Text { [summary(plan), counts(plan.concert)].join("\n") }
+  sections.join("\n")
+}
 
 // A misspelled dancer counts as someone else, so this shows the names that appear only once.
 fn summary(plan: Plan) -> Text {
@@ -28,7 +36,7 @@ fn summary(plan: Plan) -> Text {
   text
 }
 
-fn counts(concert: Concert) -> Text {
+fn counts(concert: Concert, total: Int) -> Text {
   var in_all = 1
   for choices in 1..=concert.pieces.size { in_all *= choices }
   var rows: List<List<Text>> = [
@@ -40,16 +48,26 @@ fn counts(concert: Concert) -> Text {
   ]
 
   if not concert.rules.is_empty() {
-    rows.push([
-      orders.count(concert).with_commas(),
-      "and with {concert.rules.size.with_noun("rule")}",
-    ])
+    rows.push([total.with_commas(), "and with {concert.rules.size.with_noun("rule")}"])
   }
 
   "ORDERS\n" + unicode.format_table(rows, [:right, :left])
 }
 
-fn paragraph(text: Str) -> Text {
-  lines = wrapping.at_spaces(text, F64(page_width), word => F64(unicode.display_width(word)))
-  lines.join("\n") + "\n"
+// The totals are added up from the cells, so that a reader can check them against the count.
+fn grid(concert: Concert, counted: Orders) -> Text {
+  rows = counted.grid()
+  var columns = List.filled_by(rows.size, slot => Column {
+    cells: with_total("Slot {slot + 1}", rows.map(row => row[slot])),
+    starts_group: concert.intermission == slot,
+  })
+
+  row_totals = rows.map(row => row.sum().with_commas())
+  columns.push(Column { cells: ["Total"] + row_totals + [""] })
+  labels = ["Piece"] + concert.pieces.map(piece => piece.title) + ["Total"]
+  "ORDERS WITH EACH PIECE IN EACH SLOT\n" + layout.wide_table(labels, columns)
+}
+
+fn with_total(heading: Text, numbers: [Int]) -> List<Text> {
+  [heading] + numbers.map(number => number.with_commas()) + [numbers.sum().with_commas()]
 }
