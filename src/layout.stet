@@ -8,9 +8,10 @@ const column_gap = 2  // This is what `unicode.format_table` leaves.
 // A column of numbers, with its heading first. It has a cell for each row of its table.
 pub data Column { cells: List<Text>, starts_group: Bool = false }
 
-pub fn paragraph(text: Str) -> Text {
-  lines = wrapping.at_spaces(text, F64(page_width), word => F64(unicode.display_width(word)))
-  lines.join("\n") + "\n"
+pub fn paragraph(text: Str, indent: Size = 0) -> Text {
+  room = F64(page_width - indent)
+  lines = wrapping.at_spaces(text, room, word => F64(unicode.display_width(word)))
+  lines.map(line => "{" ".repeat(indent)}{line}\n").join("")
 }
 
 // Returns one table if that fits the page. Otherwise it's split into several, each with the row

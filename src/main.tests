@@ -41,7 +41,61 @@ test "the whole report, from a file or standard input" with scenarios {
   })
 }
 
-test "a concert with no order has no grid" with scenarios {
+test "each request has a verdict and a cost, and the grid meets those granted" with scenarios {
+  input = """
+    piece Ash: Ana
+    piece Birch: Ana
+    piece Cedar: Ben
+    piece Elm: Ben
+    intermission after 2
+    request Maya: Ash opens the second half
+    request Noor: Birch is right before Ash
+    request Omar: Cedar opens the second half
+    request Pia: Elm is before Cedar
+    request Quinn: Cedar is in the first half
+    """
+  expected = """
+    4 pieces, 2 dancers and an intermission after slot 2.
+
+    ORDERS
+    24  in all
+    16  with time for every costume change
+     2  and with 2 of 5 requests granted
+
+    REQUESTS (the cost is the share of orders that a request removes)
+    1. Maya: Ash opens the second half
+       Granted.
+       Alone:            costs  75.0%, leaving 4 of 16 orders
+       After the others: costs  75.0%, leaving 2 of 8 orders
+    2. Noor: Birch is right before Ash
+       Impossible: no order meets it, whatever happens to the other requests.
+       Alone:            costs   100%, leaving 0 of 16 orders
+    3. Omar: Cedar opens the second half
+       Not granted: it conflicts with request 1.
+       Alone:            costs  75.0%, leaving 4 of 16 orders
+    4. Pia: Elm is before Cedar
+       Granted.
+       Alone:            costs  50.0%, leaving 8 of 16 orders
+       After the others: costs  50.0%, leaving 2 of 4 orders
+    5. Quinn: Cedar is in the first half
+       Not granted: it conflicts with request 4.
+       Alone:            costs  50.0%, leaving 8 of 16 orders
+
+    ORDERS WITH EACH PIECE IN EACH SLOT
+    Piece  Slot 1  Slot 2  Slot 3  Slot 4  Total
+    Ash         0       0       2       0      2
+    Birch       1       1       0       0      2
+    Cedar       0       0       0       2      2
+    Elm         1       1       0       0      2
+    Total       2       2       2       2
+
+    """
+  with_tool(() => {
+    expect run_command("", input: input) == CommandResult { stdout: expected }
+  })
+}
+
+test "a concert with no order has no grid, and blames no request" with scenarios {
   expected = """
     2 pieces, 1 dancer and no intermission.
 
@@ -49,11 +103,11 @@ test "a concert with no order has no grid" with scenarios {
     2  in all
     0  with time for every costume change
 
-    No order works. Change a cast, a rule or the intermission.
+    No order works, even without requests. Change a cast, a rule or the intermission.
 
     """
   with_tool(() => {
-    expect run_command("", input: "piece A: Ana\npiece B: Ana")
+    expect run_command("", input: "piece A: Ana\npiece B: Ana\nrequest Maya: A opens the show")
       == CommandResult { stdout: expected }
   })
 }

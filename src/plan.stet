@@ -17,6 +17,8 @@ pub data Plan {
   dancers: Map<Text, Text>,  // Each dancer's key, and the name as it was first spelled.
 }
 
+pub fn Plan.wishes(self) -> List<Condition> { @requests.map(request => request.condition) }
+
 pub data Error { line_number: Int?, message: Text }
 
 pub Error is Shown {

@@ -1,20 +1,35 @@
 // Words the report. People count slots from 1.
 import unicode
 import ./concert { Concert }
+import ./costs
 import ./layout { Column, paragraph }
 import ./orders { Orders }
 import ./plan { Plan }
+import ./requests
 
 pub fn write(plan: Plan) -> Text {
-  counted = Orders.of(plan.concert)
-  var sections: List<Text> = [summary(plan), counts(plan.concert, counted.total())]
-  if counted.total() == 0 {
-    sections.push("No order works. Change a cast, a rule or the intermission.\n")
-  } else {
-    sections.push(grid(plan.concert, counted))
+  concert = plan.concert
+  possible = orders.count(concert)
+  opening = "{summary(plan)}\nORDERS\n"
+  var counts = counts_before_requests(concert, possible)
+
+  // Every request would be impossible here, through no fault of its own.
+  if possible == 0 {
+    advice = "No order works, even without requests. Change a cast, a rule or the intermission."
+    return "{opening}{count_table(counts)}\n{advice}\n"
   }
 
-  sections.join("\n")
+  ruling = requests.decide(concert, plan.wishes())
+  counted = Orders.of(requests.meeting(concert, plan.wishes(), ruling.granted))
+  var sections = List<Text>()
+  if not plan.requests.is_empty() {
+    granted = "{ruling.granted.size} of {plan.requests.size.with_noun("request")} granted"
+    counts.push((counted.total(), "and with {granted}"))
+    sections.push(costs.write(plan, ruling, possible, counted.total()))
+  }
+
+  sections.push(grid(concert, counted))
+  "{opening}{count_table(counts)}\n{sections.join("\n")}"
 }
 
 // A misspelled dancer counts as someone else, so this shows the names that appear only once.
@@ -36,22 +51,26 @@ fn summary(plan: Plan) -> Text {
   text
 }
 
-fn counts(concert: Concert, total: Int) -> Text {
+fn counts_before_requests(concert: Concert, possible: Int) -> List<(Int, Text)> {
   var in_all = 1
   for choices in 1..=concert.pieces.size { in_all *= choices }
-  var rows: List<List<Text>> = [
-    [in_all.with_commas(), "in all"],
-    [
-      orders.count(Concert { ..concert, rules: [] }).with_commas(),
-      "with time for every costume change",
-    ],
+  var counts: List<(Int, Text)> = [
+    (in_all, "in all"),
+    (orders.count(Concert { ..concert, rules: [] }), "with time for every costume change"),
   ]
 
   if not concert.rules.is_empty() {
-    rows.push([total.with_commas(), "and with {concert.rules.size.with_noun("rule")}"])
+    counts.push((possible, "and with {concert.rules.size.with_noun("rule")}"))
   }
 
-  "ORDERS\n" + unicode.format_table(rows, [:right, :left])
+  counts
+}
+
+fn count_table(counts: [(Int, Text)]) -> Text {
+  unicode.format_table(counts.map(((count, label)) => [count.with_commas(), label]), [
+    :right,
+    :left,
+  ])
 }
 
 // The totals are added up from the cells, so that a reader can check them against the count.

@@ -39,17 +39,17 @@ fn judge(concert: Concert, wishes: [Condition], granted: [Int], request: Int) ->
 // Returns some granted requests that together block this one, and of which none can be left out.
 // Each round searches for the shortest run of suspects that's enough, whose last must be a rival.
 fn find_rivals(concert: Concert, wishes: [Condition], granted: [Int], request: Int) -> List<Int> {
-  var rivals = List<Int>(), suspects = granted.size
-  while count_meeting(concert, wishes, rivals + [request]) > 0 {
+  var conflict: List<Int> = [request], suspects = granted.size
+  while count_meeting(concert, wishes, conflict) > 0 {
     lengths = List.filled_by(suspects - 1, index => index + 1)
     suspects = lengths.partition_point(length => {
-      count_meeting(concert, wishes, granted[..length] + rivals + [request]) > 0
+      count_meeting(concert, wishes, granted[..length] + conflict[..]) > 0
     })
 
-    rivals.insert(0, granted[suspects])
+    conflict.insert(0, granted[suspects])
   }
 
-  rivals
+  copy conflict[..conflict.size - 1]
 }
 
 // Returns the concert with the chosen requests as rules.
