@@ -5,7 +5,7 @@ import ./requests { Ruling, Verdict }
 
 // `possible` is the number of orders before any request, and `left` the number after them all.
 pub fn write(plan: Plan, ruling: Ruling, possible: Int, left: Int) -> Text {
-  var text = "REQUESTS (the cost is the share of orders that a request removes)\n"
+  var text = "\nREQUESTS (the cost is the share of orders that a request removes)\n"
   for index, request in plan.requests {
     outcome = ruling.outcomes[index]
     text += "{index + 1}. {request.choreographer}: {request.sentence}\n"

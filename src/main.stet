@@ -1,10 +1,11 @@
-// running-orders [FILE]
+// running-orders [--samples N] [--seed N] [FILE]
 //
 // Reads a concert from a file or standard input, and prints the report on its running orders.
 import cli
 import io
 import system
 import ./plan
+import ./programs { Sampling }
 import ./report
 
 // Counts the running orders of a dance concert that leave dancers time to change costume.
@@ -19,7 +20,13 @@ import ./report
 // TITLE opens PART, TITLE closes PART, TITLE does not open PART, TITLE does not close PART
 // TITLE is [not] in PART, in slot 3, in slots 3 to 5
 // TITLE is [not] before, after, right before, right after or next to TITLE
-data Options { file: cli.File? }
+data Options {
+  file: cli.File?,
+  samples: Samples = 3,  // how many sample programs to print
+  seed: Int = 1,         // another number draws other samples
+}
+
+type Samples = Int where it >= 0, "can't be negative"
 
 Options is cli.Cli { file as "FILE" }
 
@@ -41,7 +48,8 @@ fn main() -> u8 {
     }
   }
 
-  io.write_stdout(report.write(given)) catch e {
+  sampling = Sampling { count: options.samples, seed: options.seed }
+  io.with_stdout(add => report.write(given, sampling, add)) catch e {
     return io.report(3, "running-orders: the report is incomplete: {e}")
   }
 

@@ -34,6 +34,19 @@ test "the whole report, from a file or standard input" with scenarios {
     Cedar       0       2       0      2
     Total       2       2       2
 
+    SAMPLE PROGRAMS (2 of 2)
+    Program 1
+       1. Birch
+          -- intermission --
+       2. Cedar
+       3. Ash
+
+    Program 2
+       1. Ash
+          -- intermission --
+       2. Cedar
+       3. Birch
+
     """
   with_tool(() => {
     expect run_command("trio") == CommandResult { stdout: expected }
@@ -91,7 +104,7 @@ test "each request has a verdict and a cost, and the grid meets those granted" w
 
     """
   with_tool(() => {
-    expect run_command("", input: input) == CommandResult { stdout: expected }
+    expect run_command("--samples 0", input: input) == CommandResult { stdout: expected }
   })
 }
 
@@ -109,6 +122,23 @@ test "a concert with no order has no grid, and blames no request" with scenarios
   with_tool(() => {
     expect run_command("", input: "piece A: Ana\npiece B: Ana\nrequest Maya: A opens the show")
       == CommandResult { stdout: expected }
+  })
+}
+
+test "a seed repeats its samples, and another draws others" with scenarios {
+  input = List.filled_by(8, piece => "piece P{piece}: D{piece}").join("\n")
+  with_tool(() => {
+    drawn = run_command("--seed 7", input: input).stdout
+    expect drawn.contains("SAMPLE PROGRAMS (3 of 40,320)") and drawn.count("Program ") == 3
+    expect run_command("--seed 7", input: input).stdout == drawn
+    expect run_command("--seed 8", input: input).stdout != drawn
+  })
+}
+
+test "any number of samples may be asked for, but not a negative one" with scenarios {
+  with_tool(() => {
+    expect run_command("trio --samples 9223372036854775807") == run_command("trio")
+    expect run_command("trio --samples -1").exit_code == 2
   })
 }
 

@@ -67,3 +67,30 @@ pub fn Orders.grid(self) -> List<List<Int>> {
 
   grid
 }
+
+// Returns the order that has this rank, from 0, among all those that work in dictionary order.
+pub fn Orders.at(self, rank: Int) -> List<Int> {
+  require 0 <= rank < @total()
+
+  var order = List<Int>(), done = PieceSet {}, last = 0, rest = rank
+  for _ in 0..@moves.size() {
+    (last, rest) = @branch(done, last, rest)
+    done = done.plus(last)
+    order.push(last)
+  }
+
+  order
+}
+
+// Returns the piece that starts the ending of this rank, and the ending's rank among that piece's.
+fn Orders.branch(self, done: PieceSet, last: Int, rank: Int) -> (Int, Int) {
+  var rest = rank
+  for next in 0..@moves.size() {
+    if not @moves.allows(done, last, next) { continue }
+    ways = @endings[done.plus(next).bits][next]
+    if rest < ways { return (next, rest) }
+    rest -= ways
+  }
+
+  panic("a state has as many endings as its moves have together")
+}

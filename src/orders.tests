@@ -59,3 +59,15 @@ test "at sixteen pieces, every row and column sums to the total" {
     expect grid.sum(row => row[index]) == counted.total()
   }
 }
+
+test "the ranks give exactly the model's orders" (sketch: Sketch, rules: List<Wish>) {
+  concert = sketch.concert(rules.first_items(each(0, 1, 2, 3)))
+  counted = Orders.of(concert)
+  expect List.filled_by(counted.total(), rank => counted.at(rank)) == working_orders(concert)
+}
+
+test "the last of sixteen solos' orders is the reverse of the first" {
+  counted = Orders.of(concert_of(solos()))
+  expect counted.at(0) == List.filled_by(16, slot => slot)
+  expect counted.at(sixteen_factorial - 1) == counted.at(0).reversed()
+}

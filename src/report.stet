@@ -1,35 +1,38 @@
 // Words the report. People count slots from 1.
+import io
 import unicode
 import ./concert { Concert }
 import ./costs
 import ./layout { Column, paragraph }
 import ./orders { Orders }
 import ./plan { Plan }
+import ./programs { Sampling }
 import ./requests
 
-pub fn write(plan: Plan) -> Text {
+pub fn write(plan: Plan, sampling: Sampling, add: fn([u8]) fails io.Error) {
   concert = plan.concert
   possible = orders.count(concert)
-  opening = "{summary(plan)}\nORDERS\n"
   var counts = counts_before_requests(concert, possible)
+  add(summary(plan))
 
   // Every request would be impossible here, through no fault of its own.
   if possible == 0 {
-    advice = "No order works, even without requests. Change a cast, a rule or the intermission."
-    return "{opening}{count_table(counts)}\n{advice}\n"
+    add(count_table(counts))
+    add("\nNo order works, even without requests. Change a cast, a rule or the intermission.\n")
+    return
   }
 
   ruling = requests.decide(concert, plan.wishes())
   counted = Orders.of(requests.meeting(concert, plan.wishes(), ruling.granted))
-  var sections = List<Text>()
   if not plan.requests.is_empty() {
     granted = "{ruling.granted.size} of {plan.requests.size.with_noun("request")} granted"
     counts.push((counted.total(), "and with {granted}"))
-    sections.push(costs.write(plan, ruling, possible, counted.total()))
   }
 
-  sections.push(grid(concert, counted))
-  "{opening}{count_table(counts)}\n{sections.join("\n")}"
+  add(count_table(counts))
+  if not plan.requests.is_empty() { add(costs.write(plan, ruling, possible, counted.total())) }
+  add(grid(concert, counted))
+  programs.write(concert, counted, sampling, add)
 }
 
 // A misspelled dancer counts as someone else, so this shows the names that appear only once.
@@ -67,10 +70,8 @@ fn counts_before_requests(concert: Concert, possible: Int) -> List<(Int, Text)> 
 }
 
 fn count_table(counts: [(Int, Text)]) -> Text {
-  unicode.format_table(counts.map(((count, label)) => [count.with_commas(), label]), [
-    :right,
-    :left,
-  ])
+  rows: List<List<Text>> = counts.map(((count, label)) => [count.with_commas(), label])
+  "\nORDERS\n" + unicode.format_table(rows, [:right, :left])
 }
 
 // The totals are added up from the cells, so that a reader can check them against the count.
@@ -84,7 +85,7 @@ fn grid(concert: Concert, counted: Orders) -> Text {
   row_totals = rows.map(row => row.sum().with_commas())
   columns.push(Column { cells: ["Total"] + row_totals + [""] })
   labels = ["Piece"] + concert.pieces.map(piece => piece.title) + ["Total"]
-  "ORDERS WITH EACH PIECE IN EACH SLOT\n" + layout.wide_table(labels, columns)
+  "\nORDERS WITH EACH PIECE IN EACH SLOT\n" + layout.wide_table(labels, columns)
 }
 
 fn with_total(heading: Text, numbers: [Int]) -> List<Text> {
