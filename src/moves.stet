@@ -3,21 +3,22 @@
 import ./concert { Concert }
 import ./piece_set { PieceSet }
 
-// Each list has a set for each slot, or for each piece that might run next.
 pub type Moves {
   intermission: Int?,
-  fits_slot: List<PieceSet>,
-  not_just_before: List<PieceSet>,  // The pieces that it can't follow back to back.
-  not_well_before: List<PieceSet>,  // The pieces that it can't follow at a distance.
+  fits_slot: List<PieceSet>,   // By slot, the pieces that may take it.
+  may_follow: List<PieceSet>,  // By piece, those that may run straight after it.
+  // By a set's bits, those that may follow all of it at a distance.
+  may_come_later: List<PieceSet>,
 }
 
 pub fn Moves.of(concert: Concert) -> Moves {
   size = concert.pieces.size
+  distant = List.filled_by(size, piece => followers(concert, piece, false))
   Moves {
     intermission: concert.intermission,
     fits_slot: List.filled_by(size, slot => pieces_for_slot(concert, slot)),
-    not_just_before: List.filled_by(size, piece => barred_before(concert, piece, true)),
-    not_well_before: List.filled_by(size, piece => barred_before(concert, piece, false)),
+    may_follow: List.filled_by(size, piece => followers(concert, piece, true)),
+    may_come_later: List.filled_by(1 << size, bits => in_common(distant, PieceSet.of(bits))),
   }
 }
 
@@ -25,22 +26,30 @@ fn pieces_for_slot(concert: Concert, slot: Int) -> PieceSet {
   PieceSet.matching(concert.pieces.size, piece => concert.may_take(piece, slot))
 }
 
-fn barred_before(concert: Concert, piece: Int, is_adjacent: Bool) -> PieceSet {
+fn followers(concert: Concert, piece: Int, is_adjacent: Bool) -> PieceSet {
   require 0 <= piece < concert.pieces.size
 
-  PieceSet.matching(
-    concert.pieces.size,
-    earlier => not concert.may_precede(earlier, piece, is_adjacent),
-  )
+  PieceSet.matching(concert.pieces.size, later => concert.may_precede(piece, later, is_adjacent))
+}
+
+// Returns the pieces that are in each of the chosen sets.
+fn in_common(sets: [PieceSet], chosen: PieceSet) -> PieceSet {
+  var common = PieceSet.full()
+  for index, set in sets {
+    if chosen.has(index) { common = common.intersection(set) }
+  }
+
+  common
 }
 
 // The number of pieces, which is also the number of slots.
 pub fn Moves.size(self) -> Int { @fits_slot.size }
 
-// Whether `next` may run after the pieces in `done`. If there aren't any, `last` is ignored.
-pub fn Moves.allows(self, done: PieceSet, last: Int, next: Int) -> Bool {
+// Returns the pieces that may run after those in `done`. If none has run, `last` is ignored.
+pub inline fn Moves.choices(self, done: PieceSet, last: Int) -> PieceSet {
   slot = done.size()
-  if done.has(next) or not @fits_slot[slot].has(next) { return false }
-  if slot == 0 or @intermission == slot { return not done.overlaps(@not_well_before[next]) }
-  not @not_just_before[next].has(last) and not done.minus(last).overlaps(@not_well_before[next])
+  if slot >= @size() { return PieceSet {} }
+  free = @fits_slot[slot].difference(done)
+  if slot == 0 or @intermission == slot { return free.intersection(@may_come_later[done.bits]) }
+  free.intersection(@may_follow[last]).intersection(@may_come_later[done.minus(last).bits])
 }

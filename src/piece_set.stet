@@ -3,6 +3,14 @@ import ./concert { max_pieces }
 
 pub data PieceSet { bits: u16 = 0 }
 
+pub fn PieceSet.of(bits: Int) -> PieceSet {
+  require 0 <= bits < 1 << max_pieces
+
+  PieceSet { bits: u16(bits) }
+}
+
+pub fn PieceSet.full() -> PieceSet { PieceSet { bits: u16.max_value() } }
+
 // Returns the set of those pieces below `count` that pass a test.
 pub fn PieceSet.matching(count: Int, is_member: fn(Int) -> Bool) -> PieceSet {
   require 0 <= count <= max_pieces
@@ -35,8 +43,15 @@ pub fn PieceSet.minus(self, piece: Int) -> PieceSet {
   PieceSet { bits: @bits & ~(u16(1) << piece) }
 }
 
-pub fn PieceSet.overlaps(self, other: PieceSet) -> Bool { (@bits & other.bits) != 0 }
+pub fn PieceSet.intersection(self, other: PieceSet) -> PieceSet {
+  PieceSet { bits: @bits & other.bits }
+}
+
+pub fn PieceSet.difference(self, other: PieceSet) -> PieceSet {
+  PieceSet { bits: @bits & ~other.bits }
+}
 
 expect PieceSet.matching(16, piece => piece % 5 == 0).size() == 4
 expect PieceSet {}.plus(15).has(15) and not PieceSet {}.plus(15).minus(15).has(15)
-expect not PieceSet {}.plus(1).overlaps(PieceSet {}.plus(2))
+expect PieceSet.of(0b011).intersection(PieceSet.of(0b110)) == PieceSet.of(0b010)
+expect PieceSet.of(0b011).difference(PieceSet.of(0b110)) == PieceSet.of(0b001)
