@@ -14,24 +14,13 @@ pub fn paragraph(text: Str, indent: Size = 0) -> Text {
   lines.map(line => "{" ".repeat(indent)}{line}\n").join("")
 }
 
-// Returns one table if that fits the page. Otherwise it's split into several, each with the row
-// labels: at the start of each group, and wherever else the page is full.
+// Returns one table if that fits the page. Otherwise each group gets its own, with the row labels,
+// and a group that's still too wide is halved until its parts fit.
 pub fn wide_table(labels: [Text], columns: [Column]) -> Text {
-  room = page_width - widest(labels)
-  if columns.sum(column => column.width()) <= room { return block(labels, columns) }
-
-  var blocks = List<Text>(), start = 0, used = 0
-  for at, column in columns {
-    if at > start and (column.starts_group or used + column.width() > room) {
-      blocks.push(block(labels, columns[start..at]))
-      (start, used) = (at, 0)
-    }
-
-    used += column.width()
-  }
-
-  blocks.push(block(labels, columns[start..]))
-  blocks.join("\n")
+  width = widest(labels) + columns.sum(column => column.width())
+  if width <= page_width or columns.size <= 1 { return block(labels, columns) }
+  cut = 1 + (columns[1..].find_where(column => column.starts_group) else columns.size / 2 - 1)
+  "{wide_table(labels, columns[..cut])}\n{wide_table(labels, columns[cut..])}"
 }
 
 fn block(labels: [Text], columns: [Column]) -> Text {
@@ -51,10 +40,11 @@ test "a table that fits stays whole" {
   expect wide_table(["", "Café"], columns) == "       1  2\nCafé  20  3\n"
 }
 
-test "a wide table is split at each group, and where the page is full" {
+test "a wide table is split at each group, and then into even parts" {
   cell = "9".repeat(31)
-  columns = List.filled_by(5, at => Column { cells: [cell], starts_group: at == 4 })
-  expect wide_table(["A"], columns) == "A  {cell}  {cell}  {cell}\n\nA  {cell}\n\nA  {cell}\n"
+  columns = List.filled_by(7, at => Column { cells: [cell], starts_group: at == 4 })
+  expect wide_table(["A"], columns)
+    == "A  {cell}  {cell}\n\nA  {cell}  {cell}\n\nA  {cell}  {cell}  {cell}\n"
 }
 
 test "a label that's wider than the page loses no column" {
