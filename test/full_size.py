@@ -1,0 +1,111 @@
+#!/usr/bin/env python3
+"""Runs the built program on concerts of sixteen pieces, and checks what it prints."""
+import math
+import os
+import random
+import re
+import subprocess
+from pathlib import Path
+
+PROGRAM = os.environ["PROGRAM"]
+EXAMPLE = Path(__file__).resolve().parent.parent / "examples" / "spring.txt"
+
+
+def run(text, *options):
+    done = subprocess.run([PROGRAM, *options], input=text, text=True, capture_output=True)
+    assert (done.returncode, done.stderr) == (0, ""), done
+    return done.stdout
+
+
+def number(text):
+    return int(text.replace(",", ""))
+
+
+def section(report, heading):
+    """Returns the text between a heading and the next one."""
+    return re.split(r"\n\n(?=[A-Z]{6})", report.split("\n" + heading)[1])[0].split("\n", 1)[1]
+
+
+def total_of(report):
+    counts = report.split("\nORDERS\n")[1].split("\n\n")[0]
+    return number(counts.splitlines()[-1].split()[0])
+
+
+def check_grid(report):
+    """Checks that every row and column sums to the total, and returns the rows by title."""
+    rows = {}
+    for block in section(report, "ORDERS WITH").split("\n\n"):
+        for line in block.splitlines()[1:]:
+            title, *cells = re.split(r"  +", line)
+            rows.setdefault(title, []).extend(map(number, cells))
+
+    total = total_of(report)
+    assert rows.pop("Total") == [total] * 16 and len(rows) == 16
+    for row in rows.values():
+        assert row.pop() == total and len(row) == 16 and sum(row) == total
+    assert [sum(column) for column in zip(*rows.values())] == [total] * 16
+    return rows
+
+
+def check_programs(text, report, count):
+    """Checks that the programs differ and leave time to change, and returns their orders."""
+    pieces = re.findall(r"(?m)^piece (.*): (.*)", text)
+    casts = {title: set(cast.split(", ")) for title, cast in pieces}
+    orders = []
+    for program in section(report, "SAMPLE PROGRAMS").split("\n\n"):
+        halves = [re.findall(r"\d+\. (.*)", half) for half in program.split("-- intermission --")]
+        assert [len(half) for half in halves] == [8, 8]
+        for half in halves:
+            assert not any(casts[first] & casts[second] for first, second in zip(half, half[1:]))
+        orders.append(tuple(halves[0] + halves[1]))
+        assert sorted(orders[-1]) == sorted(casts)
+
+    assert len(set(orders)) == len(orders) == count
+    return orders
+
+
+def test_example():
+    text = EXAMPLE.read_text()
+    report = run(text, "--samples", "5000")
+    assert max(map(len, report.splitlines())) <= 100
+    verdicts = re.findall(r"(?m)^   (Granted|Not granted|Impossible)", report)
+    assert verdicts == ["Granted"] * 4 + ["Not granted", "Impossible"]
+    for order in check_programs(text, report, 5000):
+        assert (order[7], order[8], order[15]) == ("Salt", "Tidal", "All Together Now")
+        assert "Small Hours" in order[:8] and order.index("Kindling") < order.index("Ember")
+
+    # A cell is worked out in one way, and the count with that piece fixed in another.
+    cell = check_grid(report)["Meridian"][11]
+    assert cell == total_of(run(text + "request Test: Meridian is in slot 12\n")) > 0
+
+
+SOLOS = "".join(f"piece P{piece}: D{piece}\n" for piece in range(16)) + "intermission after 8\n"
+
+
+def test_the_most_orders():
+    report = run(SOLOS)
+    assert total_of(report) == math.factorial(16)
+    assert all(row == [math.factorial(15)] * 16 for row in check_grid(report).values())
+
+
+def test_large_casts_and_many_requests():
+    rng = random.Random(1)
+    text = "intermission after 8\n"
+    for piece in range(16):
+        cast = [f"D{piece}-{dancer}" for dancer in range(500)] + [f"Lead {piece % 8}"]
+        text += f"piece P{piece}: {', '.join(cast)}\n"
+    pairs = [rng.sample(range(16), 2) for _ in range(48)]
+    text += "".join(f"request Test: P{first} is before P{second}\n" for first, second in pairs)
+
+    report = run(text)
+    check_grid(report)
+    verdicts = re.findall(r"(?m)^   (Granted|Not granted|Impossible)", report)
+    assert len(verdicts) == 48 and set(verdicts) == {"Granted", "Not granted"}
+    for order in check_programs(text, report, 3):
+        for (first, second), verdict in zip(pairs, verdicts):
+            assert (order.index(f"P{first}") < order.index(f"P{second}")) == (verdict == "Granted")
+
+
+test_example()
+test_the_most_orders()
+test_large_casts_and_many_requests()
