@@ -9,14 +9,23 @@ pub fn PieceSet.of(bits: Int) -> PieceSet {
   PieceSet { bits: u16(bits) }
 }
 
-pub fn PieceSet.full() -> PieceSet { PieceSet { bits: u16.max_value() } }
+pub fn PieceSet.full() -> PieceSet {
+  claim every piece in 0..max_pieces { result.has(piece) }
+
+  PieceSet { bits: u16.max_value() }
+}
 
 // Returns the set of those pieces below `count` that pass a test.
 pub fn PieceSet.matching(count: Int, is_member: fn(Int) -> Bool) -> PieceSet {
   require 0 <= count <= max_pieces
+  claim every piece in 0..max_pieces { result.has(piece) == (piece < count and is_member(piece)) }
 
   var set = PieceSet {}
   for piece in 0..count {
+    invariant every other in 0..max_pieces {
+      set.has(other) == (other < piece and is_member(other))
+    }
+
     if is_member(piece) { set = set.plus(piece) }
   }
 
@@ -33,21 +42,28 @@ pub fn PieceSet.has(self, piece: Int) -> Bool {
 
 pub fn PieceSet.plus(self, piece: Int) -> PieceSet {
   require 0 <= piece < max_pieces
+  claim every other in 0..max_pieces { result.has(other) == (@has(other) or other == piece) }
+  claim if not @has(piece) { result.size() == @size() + 1 and result.bits > @bits }
 
   PieceSet { bits: @bits | (u16(1) << piece) }
 }
 
 pub fn PieceSet.minus(self, piece: Int) -> PieceSet {
   require 0 <= piece < max_pieces
+  claim every other in 0..max_pieces { result.has(other) == (@has(other) and other != piece) }
 
   PieceSet { bits: @bits & ~(u16(1) << piece) }
 }
 
 pub fn PieceSet.intersection(self, other: PieceSet) -> PieceSet {
+  claim every piece in 0..max_pieces { result.has(piece) == (@has(piece) and other.has(piece)) }
+
   PieceSet { bits: @bits & other.bits }
 }
 
 pub fn PieceSet.difference(self, other: PieceSet) -> PieceSet {
+  claim every piece in 0..max_pieces { result.has(piece) == (@has(piece) and not other.has(piece)) }
+
   PieceSet { bits: @bits & ~other.bits }
 }
 

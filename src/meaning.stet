@@ -1,0 +1,86 @@
+// What the claims mean by an order that works, and by the number of such orders. These definitions
+// are never run, and call none of the program's code.
+import ./concert { Concert, Condition, Relation }
+
+part proofs/meaning
+
+pub spec fn works(concert: Concert, order: [Int]) -> Bool {
+  order.size == concert.pieces.size and works_so_far(concert, order)
+}
+
+// The first few slots of an order have no fault among them.
+pub spec fn works_so_far(concert: Concert, order: [Int]) -> Bool {
+  has_no_repeat(concert, order)
+    and leaves_time_to_change(concert, order)
+    and every rule in concert.rules { meets(concert, order, rule) }
+}
+
+// Each slot has one of the concert's pieces, and no two have the same one.
+pub spec fn has_no_repeat(concert: Concert, order: [Int]) -> Bool {
+  every slot in 0..order.size {
+    0 <= order[slot] < concert.pieces.size
+      and every earlier in 0..slot { order[earlier] != order[slot] }
+  }
+}
+
+// Nobody dances twice in a row, except around the intermission.
+pub spec fn leaves_time_to_change(concert: Concert, order: [Int]) -> Bool {
+  every slot in 1..order.size {
+    concert.intermission == slot or not share_a_dancer(concert, order[slot - 1], order[slot])
+  }
+}
+
+pub spec fn share_a_dancer(concert: Concert, first: Int, second: Int) -> Bool {
+  0 <= first < concert.pieces.size
+    and 0 <= second < concert.pieces.size
+    and any dancer in concert.pieces[second].cast { concert.pieces[first].cast.has(dancer) }
+}
+
+pub spec fn meets(concert: Concert, order: [Int], condition: Condition) -> Bool {
+  match condition.place {
+    :slots(first, last) => every slot in 0..order.size {
+      if order[slot] == condition.piece { (first <= slot <= last) == condition.is_wanted }
+    }
+    :relative(relation, other) => every slot in 0..order.size {
+      every theirs in 0..order.size {
+        if slot != theirs and order[slot] == condition.piece and order[theirs] == other {
+          slots_relate(concert, slot, relation, theirs) == condition.is_wanted
+        }
+      }
+    }
+  }
+}
+
+pub spec fn slots_relate(concert: Concert, slot: Int, relation: Relation, other: Int) -> Bool {
+  match relation {
+    :before => slot < other
+    :after => slot > other
+    :right_before => back_to_back(concert, slot, other)
+    :right_after => back_to_back(concert, other, slot)
+    :next_to => back_to_back(concert, slot, other) or back_to_back(concert, other, slot)
+  }
+}
+
+pub spec fn back_to_back(concert: Concert, first: Int, second: Int) -> Bool {
+  second == first + 1 and concert.intermission != second
+}
+
+// Every way to fill `length` slots from `pieces` pieces, even those that use a piece twice.
+pub spec fn lineups(pieces: Int, length: Int) -> List<List<Int>> {
+  decreases length
+
+  if length <= 0 { return [[]] }
+  rests = lineups(pieces, length - 1)
+  range_list(0, pieces).flat_map(first => rests.map(rest => [first] + rest))
+}
+
+pub spec fn order_count(concert: Concert) -> Int {
+  lineups(concert.pieces.size, concert.pieces.size).count(order => works(concert, order))
+}
+
+// A count of zero means that no order at all works.
+pub proof fn zero_means_none(concert: Concert, order: [Int]) {
+  claim if order_count(concert) == 0 { not works(concert, order) }
+
+  if works(concert, order) { is_a_lineup(concert.pieces.size, order) }
+}
