@@ -72,6 +72,14 @@ pub fn Moves.size(self) -> Int { @fits_slot.size }
 
 // Returns the pieces that may run after those in `done`. If none has run, `last` is ignored.
 pub inline fn Moves.choices(self, done: PieceSet, last: Int) -> PieceSet {
+  proved require done.bits < 1 << @size(), 0 <= last < @size()
+  claim never panics
+  claim every next in 0..max_pieces {
+    if result.has(next) {
+      next < @size() and done.size() < @size() and not done.has(next)
+    }
+  }
+
   slot = done.size()
   if slot >= @size() { return PieceSet {} }
   free = @fits_slot[slot].difference(done)
