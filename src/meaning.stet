@@ -2,7 +2,7 @@
 // are never run, and call none of the program's code.
 import ./concert { Concert, Condition, Relation }
 
-part proofs/meaning
+part proofs/meaning, proofs/cells
 
 pub spec fn works(concert: Concert, order: [Int]) -> Bool {
   order.size == concert.pieces.size and works_so_far(concert, order)
@@ -76,6 +76,20 @@ pub spec fn lineups(pieces: Int, length: Int) -> List<List<Int>> {
 
 pub spec fn order_count(concert: Concert) -> Int {
   lineups(concert.pieces.size, concert.pieces.size).count(order => works(concert, order))
+}
+
+pub spec fn puts(concert: Concert, order: [Int], piece: Int, slot: Int) -> Bool {
+  works(concert, order) and order.get(slot) == piece
+}
+
+// The number of orders that work, and put this piece in this slot.
+pub spec fn cell_count(concert: Concert, piece: Int, slot: Int) -> Int {
+  size = concert.pieces.size
+  lineups(size, size).count(order => puts(concert, order, piece, slot))
+}
+
+pub spec fn is_square(grid: [List<Int>], size: Int) -> Bool {
+  grid.size == size and every row in grid { row.size == size }
 }
 
 // A count of zero means that no order at all works.
