@@ -1,6 +1,7 @@
 // Decides which requests are granted, and works out what each costs. A request is named by its
 // position in the list, and an earlier one wins when two can't both be met.
 import ./concert { Concert, Condition }
+import ./meaning { meets, order_count, works }
 import ./orders
 
 pub type Verdict =
@@ -12,9 +13,51 @@ pub data Outcome { orders_alone: Int, verdict: Verdict }
 
 pub data Ruling { outcomes: List<Outcome>, granted: List<Int> }
 
+// Whether no order that works meets this condition.
+pub spec fn cannot_be_met(concert: Concert, wish: Condition) -> Bool {
+  every order: List<Int> { not (works(concert, order) and meets(concert, order, wish)) }
+}
+
 pub fn decide(concert: Concert, wishes: [Condition]) -> Ruling {
+  claim result.outcomes.size == wishes.size
+
+  // A request is declared impossible when it leaves zero orders, and only then.
+  claim every request, outcome in result.outcomes {
+    outcome.orders_alone == order_count(meeting(concert, wishes, [request]))
+      and (outcome.verdict is :impossible) == (outcome.orders_alone == 0)
+  }
+
+  // Nobody is told that a request is impossible when some order would have met it.
+  claim every request, outcome in result.outcomes {
+    if outcome.verdict is :impossible { cannot_be_met(concert, wishes[request]) }
+  }
+
+  // The granted requests are those with that verdict, and together they leave an order.
+  claim every request in result.granted { 0 <= request < wishes.size }
+  claim every request, outcome in result.outcomes {
+    (outcome.verdict is :granted) == result.granted.has(request)
+  }
+
+  claim result.granted.is_empty() or order_count(meeting(concert, wishes, result.granted)) > 0
+
   var outcomes = List<Outcome>(), granted = List<Int>()
   for request in 0..wishes.size {
+    invariant outcomes.size == request
+    invariant every earlier in granted { 0 <= earlier < request }
+    invariant every earlier, outcome in outcomes {
+      (outcome.verdict is :granted) == granted.has(earlier)
+    }
+
+    invariant granted.is_empty() or order_count(meeting(concert, wishes, granted)) > 0
+    invariant every earlier, outcome in outcomes {
+      outcome.orders_alone == order_count(meeting(concert, wishes, [earlier]))
+        and (outcome.verdict is :impossible) == (outcome.orders_alone == 0)
+    }
+
+    invariant every earlier, outcome in outcomes {
+      if outcome.verdict is :impossible { cannot_be_met(concert, wishes[earlier]) }
+    }
+
     outcome = judge(concert, wishes, granted, request)
     if outcome.verdict is :granted { granted.push(request) }
     outcomes.push(outcome)
@@ -24,7 +67,22 @@ pub fn decide(concert: Concert, wishes: [Condition]) -> Ruling {
 }
 
 fn judge(concert: Concert, wishes: [Condition], granted: [Int], request: Int) -> Outcome {
+  require 0 <= request < wishes.size
+  claim result.orders_alone == order_count(meeting(concert, wishes, [request]))
+  claim (result.verdict is :impossible) == (result.orders_alone == 0)
+  claim if result.verdict is :impossible { cannot_be_met(concert, wishes[request]) }
+  claim if result.verdict is :granted {
+    order_count(meeting(concert, wishes, granted + [request])) > 0
+  }
+
   orders_alone = count_meeting(concert, wishes, [request])
+  prove every order: List<Int> {
+    orders_alone != 0 or not (works(concert, order) and meets(concert, order, wishes[request]))
+  } by {
+    meaning.zero_means_none(meeting(concert, wishes, [request]), order)
+    meaning.more_rules(concert, meeting(concert, wishes, [request]), [wishes[request]], order)
+  }
+
   verdict: Verdict = if orders_alone == 0 {
     :impossible
   } else if count_meeting(concert, wishes, granted + [request]) > 0 {

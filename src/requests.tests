@@ -1,4 +1,4 @@
-import ./model { Sketch, Wish, concert_of, solos, working_orders, works }
+import ./model { Sketch, Wish, concert_of, solos, working_orders }
 
 fn in_slots(piece: Int, first: Int, last: Int) -> Condition {
   Condition { piece, place: :slots(first, last) }
@@ -74,5 +74,5 @@ test "verdicts and costs agree with the model" (sketch: Sketch, asked: List<Wish
 
 fn count_listed(show: Concert, listed: [List<Int>], wishes: [Condition], chosen: [Int]) -> Int {
   stricter = Concert { ..show, rules: chosen.map(request => wishes[request]) }
-  listed.count(order => works(stricter, order))
+  listed.count(order => model.works(stricter, order))
 }

@@ -86,3 +86,14 @@ pub proof fn a_fault_leaves_none(concert: Concert, start: [Int]) {
     a_fault_stays(concert, start, rest)
   }
 }
+
+pub proof fn more_rules(concert: Concert, stricter: Concert, more: [Condition], order: [Int]) {
+  require identical(stricter.pieces, concert.pieces), stricter.intermission == concert.intermission
+  require stricter.rules == concert.rules + more
+  claim works(stricter, order)
+    == (works(concert, order) and every condition in more { meets(concert, order, condition) })
+
+  prove every condition in stricter.rules {
+    meets(stricter, order, condition) == meets(concert, order, condition)
+  }
+}
