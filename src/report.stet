@@ -4,12 +4,25 @@ import unicode
 import ./concert { Concert }
 import ./costs
 import ./layout { Column, paragraph }
+import ./meaning { leaves_time_to_change, meets, works }
 import ./orders { Orders }
 import ./plan { Plan }
 import ./programs { Sampling }
 import ./requests
 
 pub fn write(plan: Plan, sampling: Sampling, add: fn([u8]) fails io.Error) {
+  // No offered order puts a dancer in consecutive pieces unless the intermission separates them.
+  claim before programs.listing(_, order) { leaves_time_to_change(plan.concert, order) }
+
+  // Every offered order has each piece once, and keeps every rule and every granted request.
+  claim before programs.listing(_, order) {
+    works(plan.concert, order) and any requests.decide(_, _) returned ruling {
+      every request in ruling.granted {
+        meets(plan.concert, order, plan.requests[request].condition)
+      }
+    }
+  }
+
   concert = plan.concert
   possible = orders.count(concert)
   var counts = counts_before_requests(concert, possible)
@@ -23,7 +36,23 @@ pub fn write(plan: Plan, sampling: Sampling, add: fn([u8]) fails io.Error) {
   }
 
   ruling = requests.decide(concert, plan.wishes())
-  counted = Orders.of(requests.meeting(concert, plan.wishes(), ruling.granted))
+  agreed = requests.meeting(concert, plan.wishes(), ruling.granted)
+  counted = Orders.of(agreed)
+  prove every order: List<Int> {
+    if works(agreed, order) {
+      works(concert, order) and every request in ruling.granted {
+        meets(concert, order, plan.requests[request].condition)
+      }
+    }
+  } by {
+    meaning.more_rules(
+      concert,
+      agreed,
+      ruling.granted.map(request => plan.requests[request].condition),
+      order,
+    )
+  }
+
   if not plan.requests.is_empty() {
     granted = "{ruling.granted.size} of {plan.requests.size.with_noun("request")} granted"
     counts.push((counted.total(), "and with {granted}"))
