@@ -57,10 +57,6 @@ fn in_common(sets: [PieceSet], chosen: PieceSet) -> PieceSet {
 
   var common = PieceSet.full()
   for index, set in sets {
-    invariant every piece in 0..max_pieces {
-      common.has(piece) == every at in 0..index { not chosen.has(at) or sets[at].has(piece) }
-    }
-
     if chosen.has(index) { common = common.intersection(set) }
   }
 

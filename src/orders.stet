@@ -28,9 +28,8 @@ pub fn Orders.of(concert: Concert) -> Orders {
   size = moves.size()
   var endings = List<ByPiece>.filled(1 << size, [0; max_pieces])
 
-  // Adding a piece to a set makes its bits larger, so each set needs only those already counted.
   for bits in reverse 0..endings.size {
-    invariant endings.size == 1 << size
+    // Adding a piece to a set makes its bits larger, so each set needs only those already counted.
     invariant every later in bits..endings.size {
       are_endings(moves, PieceSet.of(later), endings[later])
     }
@@ -76,13 +75,7 @@ fn sum_of(counts: ByPiece, chosen: PieceSet) -> Int {
   claim result == chosen_sum(counts, chosen, max_pieces)
 
   var sum = 0
-  for piece in 0..max_pieces {
-    invariant sum == chosen_sum(counts, chosen, piece)
-
-    prove (counts[piece] & -((Int(chosen.bits) >> piece) & 1))
-      == if chosen.has(piece) { counts[piece] } else { 0 }
-    sum += counts[piece] & -((Int(chosen.bits) >> piece) & 1)
-  }
+  for piece in 0..max_pieces { sum += counts[piece] & -((Int(chosen.bits) >> piece) & 1) }
 
   sum
 }
@@ -91,10 +84,7 @@ pub fn Orders.total(self) -> Int {
   claim result == order_count(@concert())
   claim result == endings_of(@moves, PieceSet {}, 0)
 
-  proof {
-    endings_are_exact(@moves, [])
-    meaning.count_at_the_ends(@concert(), [])
-  }
+  proof endings_are_exact(@moves, [])
 
   @endings[0][0]
 }
@@ -196,7 +186,6 @@ fn Orders.spread(
     if not choices.has(next) { continue }
     after = done.plus(next).bits
     spec was = beginnings
-    spec grid_was = grid
     beginnings[after][next] += ways
     grid[next][done.size()] += ways * @endings[after][next]
     prove every piece in 0..@moves.size() {
@@ -220,7 +209,6 @@ pub fn Orders.at(self, rank: Int) -> List<Int> {
   for slot in 0..@moves.size() {
     invariant order.size == slot and works_so_far(@concert(), order)
     invariant done == set_of(order) and last == last_of(order)
-    invariant 0 <= rest < endings_of(@moves, done, last)
 
     proof start_is_a_state(@moves, order)
     (last, rest) = @branch(done, last, rest)

@@ -22,10 +22,6 @@ pub fn PieceSet.matching(count: Int, is_member: fn(Int) -> Bool) -> PieceSet {
 
   var set = PieceSet {}
   for piece in 0..count {
-    invariant every other in 0..max_pieces {
-      set.has(other) == (other < piece and is_member(other))
-    }
-
     if is_member(piece) { set = set.plus(piece) }
   }
 

@@ -48,16 +48,6 @@ pub fn decide(concert: Concert, wishes: [Condition]) -> Ruling {
       (outcome.verdict is :granted) == granted.has(earlier)
     }
 
-    invariant granted.is_empty() or order_count(meeting(concert, wishes, granted)) > 0
-    invariant every earlier, outcome in outcomes {
-      outcome.orders_alone == order_count(meeting(concert, wishes, [earlier]))
-        and (outcome.verdict is :impossible) == (outcome.orders_alone == 0)
-    }
-
-    invariant every earlier, outcome in outcomes {
-      if outcome.verdict is :impossible { cannot_be_met(concert, wishes[earlier]) }
-    }
-
     outcome = judge(concert, wishes, granted, request)
     if outcome.verdict is :granted { granted.push(request) }
     outcomes.push(outcome)

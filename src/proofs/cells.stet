@@ -14,16 +14,6 @@ pub proof fn cell_by_next(concert: Concert, start: [Int], piece: Int, slot: Int)
     == range_list(0, size).sum(next => cell_from(concert, start + [next], piece, slot))
 
   spec rests = lineups(size, size - start.size - 1)
-  prove every next in 0..size {
-    cell_from(concert, start + [next], piece, slot)
-      == rests.count(rest => puts(concert, start + ([next] + rest), piece, slot))
-  } by {
-    count_same(
-      rests,
-      rest => puts(concert, start + [next] + rest, piece, slot),
-      rest => puts(concert, start + ([next] + rest), piece, slot),
-    )
-  }
 
   count_by_first(
     size,
@@ -52,7 +42,6 @@ proof fn is_in_one_slot(concert: Concert, order: [Int], piece: Int) {
   spec slots = range_list(0, concert.pieces.size)
   if works(concert, order) {
     pigeonhole_in_range(order, each => each, 0, order.size)
-    prove order.has(piece)
     if order.find(piece) is some(at) {
       sum_differs_at(slots, at, slot => Int(puts(concert, order, piece, slot)), _ => 0)
     }
@@ -127,7 +116,6 @@ pub proof fn sums_are_the_total(concert: Concert, grid: [List<Int>]) {
 
   prove every piece in 0..size { grid[piece].sum() == order_count(concert) } by {
     row_sum(concert, piece)
-    prove grid[piece] == range_list(0, size).map(slot => cell_count(concert, piece, slot))
   }
 
   prove every slot in 0..size { grid.sum(row => row[slot]) == order_count(concert) } by {

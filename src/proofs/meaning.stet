@@ -47,16 +47,6 @@ pub proof fn count_by_next(concert: Concert, start: [Int]) {
     == range_list(0, size).sum(next => count_from(concert, start + [next]))
 
   spec rests = lineups(size, size - start.size - 1)
-  prove every next in 0..size {
-    count_from(concert, start + [next])
-      == rests.count(rest => works(concert, start + ([next] + rest)))
-  } by {
-    count_same(
-      rests,
-      rest => works(concert, start + [next] + rest),
-      rest => works(concert, start + ([next] + rest)),
-    )
-  }
 
   count_by_first(
     size,
@@ -73,18 +63,12 @@ pub proof fn count_at_the_ends(concert: Concert, start: [Int]) {
   }
 }
 
-pub proof fn a_fault_stays(concert: Concert, start: [Int], rest: [Int]) {
-  claim if works_so_far(concert, start + rest) { works_so_far(concert, start) }
-}
-
 pub proof fn a_fault_leaves_none(concert: Concert, start: [Int]) {
   require not works_so_far(concert, start)
   claim count_from(concert, start) == 0
 
   spec size = concert.pieces.size
-  prove every rest in lineups(size, size - start.size) { not works(concert, start + rest) } by {
-    a_fault_stays(concert, start, rest)
-  }
+  prove every rest in lineups(size, size - start.size) { not works(concert, start + rest) }
 }
 
 pub proof fn more_rules(concert: Concert, stricter: Concert, more: [Condition], order: [Int]) {
@@ -92,8 +76,4 @@ pub proof fn more_rules(concert: Concert, stricter: Concert, more: [Condition], 
   require stricter.rules == concert.rules + more
   claim works(stricter, order)
     == (works(concert, order) and every condition in more { meets(concert, order, condition) })
-
-  prove every condition in stricter.rules {
-    meets(stricter, order, condition) == meets(concert, order, condition)
-  }
 }

@@ -43,6 +43,10 @@ proof fn choices_by_pairs(moves: Moves, done: PieceSet, last: Int, next: Int) {
         not done.has(piece)
           or moves.concert.may_precede(piece, next, piece == last and moves.intermission != slot)
       })
+
+  // Apart from the last piece when there's no break, all that has run is at a distance.
+  spec distant = if slot == 0 or moves.intermission == slot { done } else { done.minus(last) }
+  prove come_later(moves.concert, distant, moves.may_come_later[distant.bits])
 }
 
 proof fn extends_by_pairs(concert: Concert, start: [Int], next: Int) {

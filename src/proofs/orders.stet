@@ -101,7 +101,6 @@ proof fn endings_are_exact(moves: Moves, start: [Int]) {
   claim endings_of(moves, set_of(start), last_of(start)) == count_from(moves.concert, start)
 
   start_is_a_state(moves, start)
-  meaning.count_at_the_ends(moves.concert, start)
   if start.size < moves.size() {
     endings_below_are_exact(moves, start, moves.size())
     meaning.count_by_next(moves.concert, start)
