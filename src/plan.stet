@@ -80,6 +80,11 @@ fn Draft.add_piece(edit self, text: Str) {
     refuse("expected \"piece TITLE: DANCER, DANCER\"")
   }
 
+  // In "Tidal: Ana, Ben, understudy: Cleo", two dancers would pass for part of the title.
+  if title.cut(':').1 is some(subtitle) and subtitle.contains(",") {
+    refuse("can't tell the title from the cast, since there's a comma between two colons")
+  }
+
   if @pieces.any(piece => names.key(piece.title) == key) {
     refuse("there's already a piece called \"{title}\"")
   }
@@ -98,7 +103,7 @@ fn Draft.add_dancer(edit self, name: Str) -> Text {
   key = names.key(name)
   if key.is_empty() { refuse("a dancer's name is missing") }
 
-  // Taking "Ana and Ben" or "Ben # injured" for a new dancer would hide Ben's costume change.
+  // Taking "Ana and Ben" or "Ben (lead)" for a new dancer would hide Ben's costume change.
   if key.find_in(not_in_names) is not none or key.words().has("and") {
     refuse("\"{name}\" doesn't look like one name: list only names, with commas between them")
   }
@@ -107,7 +112,7 @@ fn Draft.add_dancer(edit self, name: Str) -> Text {
   key
 }
 
-const not_in_names = ascii_set("#;&/")
+const not_in_names = ascii_set("#;&/()")
 
 fn Draft.set_intermission(edit self, line_number: Int, text: Str) {
   if @intermission is not none { refuse("the show already has an intermission") }

@@ -54,10 +54,21 @@ test "a line that isn't understood is refused, with its number" {
 }
 
 test "a cast that could hide a dancer is refused" {
-  name = each("Ana and Ben", "Ana & Ben", "Ana; Ben", "Ana/Ben", "Ben # injured", "and Ben")
+  name = each(
+    "Ana and Ben",
+    "Ana & Ben",
+    "Ana; Ben",
+    "Ana/Ben",
+    "Ben # injured",
+    "and Ben",
+    "Ben (lead)",
+  )
   expect error_in("piece C: Cleo, {name}")
     == "3: \"{name}\" doesn't look like one name: list only names, with commas between them"
   expect error_in("piece C: Cleo,") == "3: a dancer's name is missing"
+  expect error_in("piece C: Ana, Ben, understudy: Cleo")
+    == "3: can't tell the title from the cast, since there's a comma between two colons"
+  expect error_in("piece Hello, Goodbye: Part 1: Ana, Ben") == "no error"
   expect error_in("piece C: Sandy Anderson") == "no error"
 }
 
