@@ -106,6 +106,13 @@ def test_large_casts_and_many_requests():
             assert (order.index(f"P{first}") < order.index(f"P{second}")) == (verdict == "Granted")
 
 
+def test_lost_output():
+    with open("/dev/full", "w") as full:
+        done = subprocess.run([PROGRAM, EXAMPLE], stdout=full, stderr=subprocess.PIPE, text=True)
+    assert done.returncode == 3 and "the report is incomplete" in done.stderr, done
+
+
 test_example()
 test_the_most_orders()
 test_large_casts_and_many_requests()
+test_lost_output()
