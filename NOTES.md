@@ -18,3 +18,20 @@
 4. A request is declared impossible only when it leaves zero orders.
 5. Every row and column of the grid sums to the total count.
 6. No line of the producer's file is ignored or guessed at. One that isn't understood is an error.
+
+## Other rules
+- A show has one intermission or none. Without one, a sentence about a half is an error.
+- If the casts and rules leave no order, the report says so and stops, and judges no request.
+- A cast may be empty, as for a film. A dancer who's listed twice in one cast counts once.
+- Names and titles also match across invisible characters and curly apostrophes. Accents count.
+- A dancer's name can't contain `#`, `;`, `&`, `/`, a parenthesis or the word "and", since it would
+  probably hide another dancer's name.
+- A piece's title runs to the last colon on its line. It can't have a comma after a colon of its own.
+- Two pieces can't have the same title, and a piece can't be placed relative to itself.
+- A line with a control character other than a tab is an error. Only the first error is reported.
+- A request's choreographer is only a label, so anyone may ask about any piece.
+- When several sets of requests block one, the report names one set, preferring earlier requests.
+- A cost is rounded to a tenth of a percent, but is 0% or 100% only when that's exact.
+- Every order that works is equally likely as a sample. If there are fewer than were asked for, all
+  are printed. The same file and seed give the same samples.
+- A grid that's wider than 100 columns is split at the intermission, and then in halves.
