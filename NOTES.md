@@ -23,10 +23,11 @@
 - A show has one intermission or none. Without one, a sentence about a half is an error.
 - If the casts and rules leave no order, the report says so and stops, and judges no request.
 - A cast may be empty, as for a film. A dancer who's listed twice in one cast counts once.
-- Names and titles also match across invisible characters and curly apostrophes. Accents count.
+- Names and titles also match across invisible characters, double quotes and curly apostrophes.
+  Accents count.
 - A dancer's name can't contain `#`, `;`, `&`, `/`, a parenthesis or the word "and", since it would
   probably hide another dancer's name.
-- A piece's title runs to the last colon on its line. It can't have a comma after a colon of its own.
+- A title that has a colon is printed without the quotes around it. Other titles keep theirs.
 - Two pieces can't have the same title, and a piece can't be placed relative to itself.
 - A line with a control character other than a tab is an error. Only the first error is reported.
 - A request's choreographer is only a label, so anyone may ask about any piece.

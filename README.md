@@ -25,6 +25,9 @@ This is examples/small.txt. Lines may come in any order, and one that starts wit
     request Maya: Tidal opens the second half
     request Jonah: Ember closes the show
 
+A cast is only names, with commas between them, so put a note on a comment line of its own. A title
+that has a colon goes in double quotes, as in `piece "Study 2: Water": Ana, Ben`.
+
 A **rule** always holds. **Requests** are granted from the top, each as long as it leaves an order.
 Either is a piece's title, followed by one of these:
 

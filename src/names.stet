@@ -5,11 +5,14 @@ import unicode
 // Returns the text with one space between its words, and none around them.
 pub fn tidy(text: Str) -> Text { unicode.words(text).join(" ") }
 
-// Returns a key that ignores case, spacing, invisible characters and the shape of an apostrophe.
+// Returns a key that ignores case, spacing, invisible characters, double quotes and the shape of an
+// apostrophe.
 pub fn key(name: Str) -> Text {
   var visible = ""
   for char in name.chars {
-    if not unicode.is_default_ignorable(char) { visible.push_char(char) }
+    if not (unicode.is_default_ignorable(char) or char is '"' | '“' | '”') {
+      visible.push_char(char)
+    }
   }
 
   unicode.name_key(tidy(visible)).replace("’", "'")
@@ -17,4 +20,5 @@ pub fn key(name: Str) -> Text {
 
 expect key(" Ana \u{a0} MARÍA\t") == key("ana mari\u{301}a")
 expect key("O’Neil\u{200b}") == key("O'Neil")
+expect key("\"Study: Water\"") == key("Study: Water") and key("“Bo” Lee") == key("Bo Lee")
 expect key("Ana") != key("Anna") and key("Jose") != key("José")

@@ -73,16 +73,15 @@ fn Draft.add_line(edit self, line_number: Int, typed: Str) {
 }
 
 fn Draft.add_piece(edit self, text: Str) {
-  (before, after) = text.cut_last(':')
-  title = before.trim()
+  (title, after) = cut_title(text.trim())
   key = names.key(title)
   if after is not some(cast) or key.is_empty() {
     refuse("expected \"piece TITLE: DANCER, DANCER\"")
   }
 
-  // In "Tidal: Ana, Ben, understudy: Cleo", two dancers would pass for part of the title.
-  if title.cut(':').1 is some(subtitle) and subtitle.contains(",") {
-    refuse("can't tell the title from the cast, since there's a comma between two colons")
+  // Nothing tells "Study: Water: Ana" from "Tidal: Ana: lead", so neither colon can be chosen.
+  if cast.has(':') {
+    refuse("this line has a second colon: put the title in double quotes, or take out the note")
   }
 
   if @pieces.any(piece => names.key(piece.title) == key) {
@@ -96,6 +95,18 @@ fn Draft.add_piece(edit self, text: Str) {
   }
 
   @pieces.push(piece)
+}
+
+// Returns the title, and what follows its colon. A title with a colon of its own is in quotes.
+fn cut_title(text: Str) -> (Str, Str?) {
+  for (opening, closing) in [("\"", "\""), ("“", "”")] {
+    quoted = text.strip_prefix(opening) else continue
+    (title, rest) = quoted.cut_text(closing)
+    if title.has(':') { return (title.trim(), rest?.trim().strip_prefix(":")) }
+  }
+
+  (title, rest) = text.cut(':')
+  (title.trim(), rest)
 }
 
 // Returns the dancer's key.

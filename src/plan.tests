@@ -3,7 +3,7 @@ const every_kind_of_line = """
   Request Maya Okafor: Ember opens the second half
   rule: Study #2: Water is not next to Ember
 
-  piece Study #2: Water: Ana  Ruiz, Ben
+  piece "Study #2: Water": Ana  Ruiz, Ben
   piece Ember: ana ruiz , Cleo, Cleo
   PIECE Film:
   intermission after 1
@@ -66,10 +66,39 @@ test "a cast that could hide a dancer is refused" {
   expect error_in("piece C: Cleo, {name}")
     == "3: \"{name}\" doesn't look like one name: list only names, with commas between them"
   expect error_in("piece C: Cleo,") == "3: a dancer's name is missing"
-  expect error_in("piece C: Ana, Ben, understudy: Cleo")
-    == "3: can't tell the title from the cast, since there's a comma between two colons"
-  expect error_in("piece Hello, Goodbye: Part 1: Ana, Ben") == "no error"
   expect error_in("piece C: Sandy Anderson") == "no error"
+}
+
+test "a second colon can't turn a dancer into part of the title" {
+  title = each("Tidal", `"Tidal"`, `"Tidal: Part 1"`)
+  cast = each(
+    "Ana; understudy: Cleo",
+    "Ana # note: lead",
+    "Ana, Ben, understudy: Cleo",
+    "Ana understudy: Cleo",
+    "Ana: lead",
+    "Ana:",
+    `"Ana": lead`,
+  )
+  expect error_in("piece {title}: {cast}")
+    == "3: this line has a second colon: put the title in double quotes, or take out the note"
+}
+
+test "a title in quotes may have a colon, and a sentence may leave the quotes out" {
+  title = "Hello, Goodbye: Part 1"
+  quoted = each("\"{title}\"", "“{title}”", "\" {title} \" ")
+  show = parse("piece {quoted}: Ana\npiece B:\nrule: {each(title, quoted)} is before B").concert
+  expect show.pieces[0] == Piece { title, cast: Set.of(["ana"]) }
+  expect show.rules == [Condition { piece: 0, place: :relative(:before, 1) }]
+}
+
+test "quotes can't take in a cast" {
+  line = each(`"C: Ana, Ben"`, `"C: Ana, Ben`, `"C: Ana, "Bo" Lee: lead`, `"C: D" Ana: Ben`)
+  expect error_in("piece {line}") == "3: expected \"piece TITLE: DANCER, DANCER\""
+}
+
+test "a title without a colon keeps its quotes" {
+  expect parse(`piece "Heroes" Again: Ana`).concert.pieces[0].title == `"Heroes" Again`
 }
 
 test "there's at most one intermission, and it's between two pieces" {
