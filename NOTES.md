@@ -25,8 +25,9 @@
 - A cast may be empty, as for a film. A dancer who's listed twice in one cast counts once.
 - Names and titles also match across invisible characters, double quotes and curly apostrophes.
   Accents count.
-- A dancer's name can't contain `#`, `;`, `&`, `/`, a parenthesis or the word "and", since it would
-  probably hide another dancer's name.
+- A dancer's name can't contain a tab, the word "and", a mark that stands alone, or any mark but a
+  hyphen, an apostrophe, a period, an underscore, a middle dot or double quotes, since it would
+  probably hide another dancer's name. A period at either end of a name is ignored.
 - A title that has a colon is printed without the quotes around it. Other titles keep theirs.
 - Two pieces can't have the same title, and a piece can't be placed relative to itself.
 - A line with a control character other than a tab is an error. Only the first error is reported.

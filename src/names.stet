@@ -15,7 +15,23 @@ pub fn key(name: Str) -> Text {
     }
   }
 
-  unicode.name_key(tidy(visible)).replace("’", "'")
+  unicode.name_key(tidy(visible)).replace("’", "'").replace("‘", "'")
+}
+
+// A cast may end with a period, which mustn't make its last dancer someone else.
+pub fn dancer_key(name: Str) -> Text { key(name).trim_chars(ascii_set(". ")) }
+
+// Taking "Ana + Ben" or "Ben (lead)" for a new dancer would hide Ben's costume change. There are
+// too many ways to write those to list them, so this lists the marks that a name may have.
+pub fn is_one_name(name: Str) -> Bool {
+  not name.has('\t') and key(name).words().all(word => is_part_of_a_name(word))
+}
+
+fn is_part_of_a_name(word: Str) -> Bool {
+  marks = word.char_list().filter(char => unicode.is_punctuation_or_symbol(char))
+  word != "and"
+    and marks.size < word.char_count()
+    and marks.all(mark => mark is '-' | '\'' | '.' | '_' | '·' | '・')
 }
 
 expect key(" Ana \u{a0} MARÍA\t") == key("ana mari\u{301}a")

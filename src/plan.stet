@@ -60,20 +60,21 @@ fn Draft.add_line(edit self, line_number: Int, typed: Str) {
     refuse("this line has a control character")
   }
 
-  line = names.tidy(typed)
+  line = unicode.trim(typed)
   if line.is_empty() or line.starts_with("#") { return }
   (keyword, rest) = unicode.split_prefix_where(line, char => unicode.is_letter(char))
   match keyword.lower_ascii() {
-    "piece" => @add_piece(rest)
-    "intermission" => @set_intermission(line_number, rest)
-    "rule" => @add_rule(line_number, rest)
-    "request" => @add_request(line_number, rest)
+    "piece" => @add_piece(rest)  // It isn't tidied, since a tab in a cast matters.
+    "intermission" => @set_intermission(line_number, names.tidy(rest))
+    "rule" => @add_rule(line_number, names.tidy(rest))
+    "request" => @add_request(line_number, names.tidy(rest))
     else => refuse("a line has to start with piece, intermission, rule, request or #")
   }
 }
 
 fn Draft.add_piece(edit self, text: Str) {
-  (title, after) = cut_title(text.trim())
+  (typed_title, after) = cut_title(unicode.trim(text))
+  title = names.tidy(typed_title)
   key = names.key(title)
   if after is not some(cast) or key.is_empty() {
     refuse("expected \"piece TITLE: DANCER, DANCER\"")
@@ -90,8 +91,8 @@ fn Draft.add_piece(edit self, text: Str) {
 
   if @pieces.size == max_pieces { refuse("a concert can have at most {max_pieces} pieces") }
   var piece = Piece { title, cast: Set() }
-  if not cast.is_blank() {
-    for name in cast.split(',') { piece.cast.add(@add_dancer(name.trim())) }
+  if not unicode.trim(cast).is_empty() {
+    for name in cast.split(',') { piece.cast.add(@add_dancer(unicode.trim(name))) }
   }
 
   @pieces.push(piece)
@@ -102,20 +103,18 @@ fn cut_title(text: Str) -> (Str, Str?) {
   for (opening, closing) in [("\"", "\""), ("“", "”")] {
     quoted = text.strip_prefix(opening) else continue
     (title, rest) = quoted.cut_text(closing)
-    if title.has(':') { return (title.trim(), rest?.trim().strip_prefix(":")) }
+    if title.has(':') { return (title, unicode.trim(rest else "").strip_prefix(":")) }
   }
 
-  (title, rest) = text.cut(':')
-  (title.trim(), rest)
+  text.cut(':')
 }
 
 // Returns the dancer's key.
-fn Draft.add_dancer(edit self, name: Str) -> Text {
-  key = names.key(name)
+fn Draft.add_dancer(edit self, typed: Str) -> Text {
+  name = names.tidy(typed)
+  key = names.dancer_key(name)
   if key.is_empty() { refuse("a dancer's name is missing") }
-
-  // Taking "Ana and Ben" or "Ben (lead)" for a new dancer would hide Ben's costume change.
-  if key.find_in(not_in_names) is not none or key.words().has("and") {
+  if not names.is_one_name(typed) {
     refuse("\"{name}\" doesn't look like one name: list only names, with commas between them")
   }
 
@@ -123,17 +122,15 @@ fn Draft.add_dancer(edit self, name: Str) -> Text {
   key
 }
 
-const not_in_names = ascii_set("#;&/()")
-
 fn Draft.set_intermission(edit self, line_number: Int, text: Str) {
   if @intermission is not none { refuse("the show already has an intermission") }
-  after = text.lower_ascii().strip_prefix(" after ")?.to_int()
+  after = text.lower_ascii().strip_prefix("after ")?.to_int()
     else refuse("expected \"intermission after NUMBER\"")
   @intermission = Intermission { line_number, after }
 }
 
 fn Draft.add_rule(edit self, line_number: Int, text: Str) {
-  sentence = text.trim().strip_prefix(":") else refuse("expected \"rule: SENTENCE\"")
+  sentence = text.strip_prefix(":") else refuse("expected \"rule: SENTENCE\"")
   @sentences.push(Sentence { line_number, choreographer: none, text: sentence.trim() })
 }
 

@@ -62,11 +62,57 @@ test "a cast that could hide a dancer is refused" {
     "Ben # injured",
     "and Ben",
     "Ben (lead)",
+    "Ben [lead]",
+    "Ben - lead",
+    "Ben—lead",
+    "Ben*",
+    "Ben?",
+    "Ana + Ben",
+    "Ana|Ben",
+    "Ana，Ben",
+    "Ana、Ben",
   )
   expect error_in("piece C: Cleo, {name}")
     == "3: \"{name}\" doesn't look like one name: list only names, with commas between them"
   expect error_in("piece C: Cleo,") == "3: a dancer's name is missing"
   expect error_in("piece C: Sandy Anderson") == "no error"
+  expect error_in("piece C:\tAna\tBen")
+    == "3: \"Ana Ben\" doesn't look like one name: list only names, with commas between them"
+}
+
+test "a name may have the marks that real names have" {
+  name = each(
+    "Mary-Kate O’Neil",
+    "J. R. Lee Jr.",
+    "Ka‘iulani",
+    "Gal·la",
+    "アナ・ルイス",
+    "प्रिया",
+    "Ana 2",
+  )
+  expect parse("piece\tA:\t{name}\t,\tBen\t").dancers.values() == [name, "Ben"]
+}
+
+test "any kind of space may pad a line" {
+  padded = every_kind_of_line.replace(" ", " \u{a0}").replace("\n", "\u{a0}\t\n\u{a0}")
+  expect parse(padded) == parse(every_kind_of_line)
+}
+
+test "a period or quotes around a cast don't make a dancer someone else" {
+  cast = each("Ana, Ben.", `"Ana, Ben"`, "“Ana”, “Ben”")
+  expect parse("piece A: {cast}").concert.pieces[0].cast == Set.of(["ana", "ben"])
+}
+
+// This doesn't ask which lines are refused, only that one which is read loses nobody.
+test "whatever mark follows a dancer, she's in the cast or the line is refused" {
+  for code in 0..0x3100 {
+    mark = Char.of(u32(code)) else continue
+    if not unicode.is_punctuation_or_symbol(mark) or mark is '"' | '“' | '”' { continue }
+    for rest in ["Ben", "note: Ben"] {
+      read = parse("piece A: Ana {mark} {rest}") catch _ { continue }
+      expect read.concert.pieces[0].cast.has("ana")
+    }
+  }
 }
 
 test "a second colon can't turn a dancer into part of the title" {
