@@ -67,8 +67,12 @@ This is the middle of the report on small.txt:
     Total        6       6       6       6       6
 
 A request is **impossible** if it leaves no order even alone, and **not granted** if it only loses
-to earlier ones. When several are granted, each also has a cost "after the others", which shows
-what withdrawing it would give back. The grid and the samples meet every granted request.
+to earlier ones. The grid and the samples meet every granted request.
+
+When several are granted, each also has a cost "after the others": the share that it removes of the
+orders that meet the other granted requests. Withdrawing it needn't give those orders back, since a
+request that it blocked may then be granted. To see what that would leave, put a `#` before its
+line and run the command again.
 
 The exit code is 0 for a report, even one that finds no order, 2 for a mistake in the file or the
 options, and 3 if the report couldn't be written.

@@ -109,8 +109,8 @@ fn count_meeting(concert: Concert, wishes: [Condition], chosen: [Int]) -> Int {
   orders.count(meeting(concert, wishes, chosen))
 }
 
-// Returns how many orders there would be if this request were withdrawn, and the other granted
-// ones stayed.
+// Returns how many orders meet the other granted requests. That isn't always what withdrawing this
+// one would leave, since a request that it blocked might then be granted.
 pub fn count_without(concert: Concert, wishes: [Condition], granted: [Int], request: Int) -> Int {
   count_meeting(concert, wishes, granted.filter(other => other != request))
 }

@@ -79,6 +79,25 @@ def test_example():
     assert cell == total_of(run(text + "request Test: Meridian is in slot 12\n")) > 0
 
 
+def test_cost_after_the_others():
+    """That cost starts from the other granted requests, which isn't what withdrawing one leaves."""
+    lines = EXAMPLE.read_text().splitlines(keepends=True)
+    requests = [line for line in lines if line.startswith("request")]
+
+    def total_without(*withdrawn):
+        return total_of(run("".join(line for line in lines if line not in withdrawn)))
+
+    report = run("".join(lines))
+    costs = re.findall(r"After the others: .* leaving (\S+) of (\S+) orders", report)
+    granted, refused = requests[:4], requests[4:]
+    assert [(number(left), number(start)) for left, start in costs] == [
+        (total_of(report), total_without(request, *refused)) for request in granted
+    ]
+
+    # Without request 1, request 5 is granted in its place.
+    assert (number(costs[0][1]), total_without(granted[0])) == (23_651_700, 804_022)
+
+
 SOLOS = "".join(f"piece P{piece}: D{piece}\n" for piece in range(16)) + "intermission after 8\n"
 
 
@@ -113,6 +132,7 @@ def test_lost_output():
 
 
 test_example()
+test_cost_after_the_others()
 test_the_most_orders()
 test_large_casts_and_many_requests()
 test_lost_output()
