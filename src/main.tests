@@ -1,5 +1,7 @@
 // These tests run the real main on a simulated machine.
+import random
 import server/scenarios { CommandResult, run_command, write_file }
+import ./model_show { Show }
 
 const trio = """
   piece Ash: Ana, Ben
@@ -156,4 +158,57 @@ test "input that can't be used is refused" with scenarios {
 
 test "the help lists the wordings" with scenarios {
   with_tool(() => { expect run_command("--help").stdout.contains("right before") })
+}
+
+// Runs the command on a made-up show, compares all that it prints with the model's report, and
+// returns that report. The tests above cover the spacing.
+fn check_made_up_show(seed: Int) -> Text {
+  var rng = random.new(seed)
+  show = Show.random(edit rng)
+  expected = show.expected()
+  asked = [0, 3, 720][rng.below(3)]
+  run = run_command("--samples {asked} --seed {rng.below(100)}", input: show.typed(edit rng))
+  expect (run.exit_code, run.stderr) == (0, "")
+
+  printed = run.stdout.lines().map(line => "{line.words().list().join(" ")}\n").join("")
+  (report, samples) = printed.cut_text("\nSAMPLE PROGRAMS ")
+  expect report == expected.report
+
+  count = min(asked, expected.programs.size)
+  expect (samples is none) == (count == 0)
+  if samples is some(text) {
+    listings = text.strip_prefix("({count} of {expected.programs.size})\n") else panic("{text}")
+    var unused = Set.of(expected.programs), number = 0
+    for program in listings.trim_end().split_text("\n\n") {
+      number += 1
+      (heading, listing) = program.cut('\n')
+      expect heading == "Program {number}" and unused.swap_remove(listing else "")
+    }
+
+    expect number == count
+  }
+
+  expected.report
+}
+
+test "from the file to the samples, a report is the model's" (seed: Int) with scenarios {
+  with_tool(() => { _ = check_made_up_show(seed) })
+}
+
+test "the made-up shows reach every kind of verdict and cost" with scenarios {
+  set_time_limit(120s)
+  with_tool(() => {
+    reports = List.filled_by(200, seed => check_made_up_show(seed))
+    for words in [
+      "No order works",
+      "0 of 1 request granted",
+      "Impossible",
+      "conflicts with request ",
+      "taken together",
+      "After the others",
+      "costs 0%",
+    ] {
+      expect reports.any(report => report.contains(words))
+    }
+  })
 }
