@@ -38,21 +38,6 @@ pub fn write(plan: Plan, sampling: Sampling, add: fn([u8]) fails io.Error) {
   ruling = requests.decide(concert, plan.wishes())
   agreed = requests.meeting(concert, plan.wishes(), ruling.granted)
   counted = Orders.of(agreed)
-  prove every order: List<Int> {
-    if works(agreed, order) {
-      works(concert, order) and every request in ruling.granted {
-        meets(concert, order, plan.requests[request].condition)
-      }
-    }
-  } by {
-    meaning.more_rules(
-      concert,
-      agreed,
-      ruling.granted.map(request => plan.requests[request].condition),
-      order,
-    )
-  }
-
   if not plan.requests.is_empty() {
     granted = "{ruling.granted.size} of {plan.requests.size.with_noun("request")} granted"
     counts.push((counted.total(), "and with {granted}"))

@@ -1,8 +1,10 @@
 // Decides which requests are granted, and works out what each costs. A request is named by its
 // position in the list, and an earlier one wins when two can't both be met.
 import ./concert { Concert, Condition }
-import ./meaning { meets, order_count, works }
+import ./meaning { lineups, meets, order_count, works }
 import ./orders
+
+part proofs/requests
 
 pub type Verdict =
   | granted
@@ -18,12 +20,32 @@ pub spec fn cannot_be_met(concert: Concert, wish: Condition) -> Bool {
   every order: List<Int> { not (works(concert, order) and meets(concert, order, wish)) }
 }
 
+// Whether an order works, and meets each of the chosen requests.
+pub spec fn suits(concert: Concert, wishes: [Condition], chosen: [Int], order: [Int]) -> Bool {
+  works(concert, order) and every request, wish in wishes {
+    if chosen.has(request) { meets(concert, order, wish) }
+  }
+}
+
+pub spec fn orders_with(concert: Concert, wishes: [Condition], chosen: [Int]) -> Int {
+  size = concert.pieces.size
+  lineups(size, size).count(order => suits(concert, wishes, chosen, order))
+}
+
+pub spec fn are_requests(wishes: [Condition], chosen: [Int]) -> Bool {
+  every request in chosen { 0 <= request < wishes.size }
+}
+
+pub spec fn earlier_than(request: Int, chosen: [Int]) -> List<Int> {
+  chosen.filter(other => other < request)
+}
+
 pub fn decide(concert: Concert, wishes: [Condition]) -> Ruling {
   claim result.outcomes.size == wishes.size
 
   // A request is declared impossible when it leaves zero orders, and only then.
   claim every request, outcome in result.outcomes {
-    outcome.orders_alone == order_count(meeting(concert, wishes, [request]))
+    outcome.orders_alone == orders_with(concert, wishes, [request])
       and (outcome.verdict is :impossible) == (outcome.orders_alone == 0)
   }
 
@@ -32,13 +54,30 @@ pub fn decide(concert: Concert, wishes: [Condition]) -> Ruling {
     if outcome.verdict is :impossible { cannot_be_met(concert, wishes[request]) }
   }
 
+  // A request is granted just when it leaves an order together with the earlier granted ones.
+  claim every request, outcome in result.outcomes {
+    (outcome.verdict is :granted)
+      == (orders_with(concert, wishes, earlier_than(request, result.granted) + [request]) > 0)
+  }
+
+  // Nobody is turned down while an order that keeps all that was granted would have met the
+  // request.
+  claim every request, outcome in result.outcomes {
+    outcome.verdict is :granted or every order: List<Int> {
+      not (suits(concert, wishes, result.granted, order) and meets(concert, order, wishes[request]))
+    }
+  } by {
+    if outcome.verdict is not :granted { stays_refused(concert, wishes, result.granted, request) }
+  }
+
   // The granted requests are those with that verdict, and together they leave an order.
-  claim every request in result.granted { 0 <= request < wishes.size }
+  claim are_requests(wishes, result.granted)
   claim every request, outcome in result.outcomes {
     (outcome.verdict is :granted) == result.granted.has(request)
   }
 
-  claim result.granted.is_empty() or order_count(meeting(concert, wishes, result.granted)) > 0
+  claim result.granted.size == result.outcomes.count(outcome => outcome.verdict is :granted)
+  claim result.granted.is_empty() or orders_with(concert, wishes, result.granted) > 0
 
   var outcomes = List<Outcome>(), granted = List<Int>()
   for request in 0..wishes.size {
@@ -48,6 +87,12 @@ pub fn decide(concert: Concert, wishes: [Condition]) -> Ruling {
       (outcome.verdict is :granted) == granted.has(earlier)
     }
 
+    invariant every earlier, outcome in outcomes {
+      (outcome.verdict is :granted)
+        == (orders_with(concert, wishes, earlier_than(earlier, granted) + [earlier]) > 0)
+    }
+
+    prove earlier_than(request, granted) == granted
     outcome = judge(concert, wishes, granted, request)
     if outcome.verdict is :granted { granted.push(request) }
     outcomes.push(outcome)
@@ -58,19 +103,18 @@ pub fn decide(concert: Concert, wishes: [Condition]) -> Ruling {
 
 fn judge(concert: Concert, wishes: [Condition], granted: [Int], request: Int) -> Outcome {
   require 0 <= request < wishes.size
-  claim result.orders_alone == order_count(meeting(concert, wishes, [request]))
+  proved require are_requests(wishes, granted)
+  claim result.orders_alone == orders_with(concert, wishes, [request])
   claim (result.verdict is :impossible) == (result.orders_alone == 0)
   claim if result.verdict is :impossible { cannot_be_met(concert, wishes[request]) }
-  claim if result.verdict is :granted {
-    order_count(meeting(concert, wishes, granted + [request])) > 0
-  }
+  claim (result.verdict is :granted) == (orders_with(concert, wishes, granted + [request]) > 0)
 
   orders_alone = count_meeting(concert, wishes, [request])
+  proof more_leave_fewer(concert, wishes, [request], granted + [request])
   prove every order: List<Int> {
     orders_alone != 0 or not (works(concert, order) and meets(concert, order, wishes[request]))
   } by {
-    meaning.zero_means_none(meeting(concert, wishes, [request]), order)
-    meaning.more_rules(concert, meeting(concert, wishes, [request]), [wishes[request]], order)
+    none_suits(concert, wishes, [request], order)
   }
 
   verdict: Verdict = if orders_alone == 0 {
@@ -102,10 +146,22 @@ fn find_rivals(concert: Concert, wishes: [Condition], granted: [Int], request: I
 
 // Returns the concert with the chosen requests as rules.
 pub fn meeting(concert: Concert, wishes: [Condition], chosen: [Int]) -> Concert {
+  claim every order: List<Int> {
+    works(result, order) == suits(concert, wishes, chosen, order)
+  } by {
+    as_rules(concert, wishes, chosen, result, order)
+  }
+
+  claim order_count(result) == orders_with(concert, wishes, chosen) by {
+    count_as_rules(concert, wishes, chosen, result)
+  }
+
   concert.with_rules(chosen.map(request => wishes[request]))
 }
 
 fn count_meeting(concert: Concert, wishes: [Condition], chosen: [Int]) -> Int {
+  claim result == orders_with(concert, wishes, chosen)
+
   orders.count(meeting(concert, wishes, chosen))
 }
 

@@ -6,7 +6,7 @@ pub spec fn count_from(concert: Concert, start: [Int]) -> Int {
   lineups(size, size - start.size).count(rest => works(concert, start + rest))
 }
 
-proof fn is_a_lineup(pieces: Int, order: [Int]) {
+pub proof fn is_a_lineup(pieces: Int, order: [Int]) {
   require every piece in order { 0 <= piece < pieces }
   decreases order.size
   claim lineups(pieces, order.size).has(order)
