@@ -40,6 +40,22 @@ pub spec fn earlier_than(request: Int, chosen: [Int]) -> List<Int> {
   chosen.filter(other => other < request)
 }
 
+pub spec fn apart_from(request: Int, chosen: [Int]) -> List<Int> {
+  chosen.filter(other => other != request)
+}
+
+// The rivals leave no order for the request, but would leave one if any of them gave way.
+pub spec fn are_to_blame(
+  concert: Concert,
+  wishes: [Condition],
+  rivals: [Int],
+  request: Int,
+) -> Bool {
+  orders_with(concert, wishes, rivals + [request]) == 0 and every spared in rivals {
+    orders_with(concert, wishes, apart_from(spared, rivals) + [request]) > 0
+  }
+}
+
 pub fn decide(concert: Concert, wishes: [Condition]) -> Ruling {
   claim result.outcomes.size == wishes.size
 
@@ -70,6 +86,14 @@ pub fn decide(concert: Concert, wishes: [Condition]) -> Ruling {
     if outcome.verdict is not :granted { stays_refused(concert, wishes, result.granted, request) }
   }
 
+  // A refusal names earlier, granted requests that really block it, and none that needn't be named.
+  claim every request, outcome in result.outcomes {
+    if outcome.verdict is :blocked(rivals) {
+      are_to_blame(concert, wishes, rivals, request)
+        and every rival in rivals { rival < request and result.granted.has(rival) }
+    }
+  }
+
   // The granted requests are those with that verdict, and together they leave an order.
   claim are_requests(wishes, result.granted)
   claim every request, outcome in result.outcomes {
@@ -92,6 +116,13 @@ pub fn decide(concert: Concert, wishes: [Condition]) -> Ruling {
         == (orders_with(concert, wishes, earlier_than(earlier, granted) + [earlier]) > 0)
     }
 
+    invariant every earlier, outcome in outcomes {
+      if outcome.verdict is :blocked(rivals) {
+        are_to_blame(concert, wishes, rivals, earlier)
+          and every rival in rivals { rival < earlier and granted.has(rival) }
+      }
+    }
+
     prove earlier_than(request, granted) == granted
     outcome = judge(concert, wishes, granted, request)
     if outcome.verdict is :granted { granted.push(request) }
@@ -103,11 +134,14 @@ pub fn decide(concert: Concert, wishes: [Condition]) -> Ruling {
 
 fn judge(concert: Concert, wishes: [Condition], granted: [Int], request: Int) -> Outcome {
   require 0 <= request < wishes.size
-  proved require are_requests(wishes, granted)
+  proved require every earlier in granted { 0 <= earlier < request }
   claim result.orders_alone == orders_with(concert, wishes, [request])
   claim (result.verdict is :impossible) == (result.orders_alone == 0)
   claim if result.verdict is :impossible { cannot_be_met(concert, wishes[request]) }
   claim (result.verdict is :granted) == (orders_with(concert, wishes, granted + [request]) > 0)
+  claim if result.verdict is :blocked(rivals) {
+    are_to_blame(concert, wishes, rivals, request) and every rival in rivals { granted.has(rival) }
+  }
 
   orders_alone = count_meeting(concert, wishes, [request])
   proof more_leave_fewer(concert, wishes, [request], granted + [request])
@@ -131,17 +165,52 @@ fn judge(concert: Concert, wishes: [Condition], granted: [Int], request: Int) ->
 // Returns some granted requests that together block this one, and of which none can be left out.
 // Each round searches for the shortest run of suspects that's enough, whose last must be a rival.
 fn find_rivals(concert: Concert, wishes: [Condition], granted: [Int], request: Int) -> List<Int> {
-  var conflict: List<Int> = [request], suspects = granted.size
-  while count_meeting(concert, wishes, conflict) > 0 {
-    lengths = List.filled_by(suspects - 1, index => index + 1)
-    suspects = lengths.partition_point(length => {
-      count_meeting(concert, wishes, granted[..length] + conflict[..]) > 0
-    })
+  proved require not granted.has(request), orders_with(concert, wishes, granted + [request]) == 0
+  claim are_to_blame(concert, wishes, result, request)
+  claim every rival in result { granted.has(rival) }
 
+  var conflict: List<Int> = [request], suspects = granted.size
+  spec var rivals = List<Int>()
+  while count_meeting(concert, wishes, conflict) > 0 {
+    invariant conflict == rivals + [request] and every rival in rivals { granted.has(rival) }
+    invariant 0 <= suspects <= granted.size
+    invariant are_narrowed(concert, wishes, granted[..suspects], rivals, request)
+
+    spec suspected = granted[..suspects]
+    suspects = last_straw(concert, wishes, granted[..suspects], conflict)
+    proof one_more_rival(concert, wishes, suspected, suspects, rivals, request)
+    spec rivals = [granted[suspects]] + rivals
     conflict.insert(0, granted[suspects])
   }
 
+  proof all_are_found(concert, wishes, granted[..suspects], rivals, request)
   copy conflict[..conflict.size - 1]
+}
+
+// Adding the suspects one by one to the chosen requests ends with no order. This returns the
+// position of the one that removes the last, by binary search.
+fn last_straw(concert: Concert, wishes: [Condition], suspects: [Int], chosen: [Int]) -> Int {
+  proved require orders_with(concert, wishes, chosen) > 0
+  proved require orders_with(concert, wishes, suspects + chosen) == 0
+  claim 0 <= result < suspects.size
+  claim orders_with(concert, wishes, suspects[..result] + chosen) > 0
+  claim orders_with(concert, wishes, suspects[..result + 1] + chosen) == 0
+
+  var too_few = 0, enough = suspects.size
+  while enough - too_few > 1 {
+    invariant 0 <= too_few < enough <= suspects.size
+    invariant orders_with(concert, wishes, suspects[..too_few] + chosen) > 0
+    invariant orders_with(concert, wishes, suspects[..enough] + chosen) == 0
+
+    middle = (too_few + enough) / 2
+    if count_meeting(concert, wishes, suspects[..middle] + chosen) > 0 {
+      too_few = middle
+    } else {
+      enough = middle
+    }
+  }
+
+  too_few
 }
 
 // Returns the concert with the chosen requests as rules.

@@ -68,3 +68,67 @@ proof fn stays_refused(concert: Concert, wishes: [Condition], granted: [Int], re
     none_suits(concert, wishes, tried, order)
   }
 }
+
+// The suspects and the rivals so far block the request, and wouldn't without any one of the rivals.
+spec fn are_narrowed(
+  concert: Concert,
+  wishes: [Condition],
+  suspects: [Int],
+  rivals: [Int],
+  request: Int,
+) -> Bool {
+  orders_with(concert, wishes, suspects + (rivals + [request])) == 0 and every spared in rivals {
+    orders_with(concert, wishes, apart_from(spared, suspects + rivals) + [request]) > 0
+  }
+}
+
+proof fn one_more_rival(
+  concert: Concert,
+  wishes: [Condition],
+  suspects: [Int],
+  at: Int,
+  rivals: [Int],
+  request: Int,
+) {
+  require 0 <= at < suspects.size, are_narrowed(concert, wishes, suspects, rivals, request)
+  require orders_with(concert, wishes, suspects[..at] + (rivals + [request])) > 0
+  require orders_with(concert, wishes, suspects[..at + 1] + (rivals + [request])) <= 0
+
+  spec more = [suspects[at]] + rivals
+  claim are_narrowed(concert, wishes, suspects[..at], more, request)
+
+  prove suspects[..at] + (more + [request]) == suspects[..at + 1] + (rivals + [request])
+  prove every spared in more {
+    orders_with(concert, wishes, apart_from(spared, suspects[..at] + more) + [request]) > 0
+  } by {
+    spec rest = apart_from(spared, suspects[..at] + more) + [request]
+    if spared == suspects[at] {
+      more_leave_fewer(concert, wishes, rest, suspects[..at] + (rivals + [request]))
+    } else {
+      more_leave_fewer(concert, wishes, rest, apart_from(spared, suspects + rivals) + [request])
+    }
+  }
+}
+
+proof fn all_are_found(
+  concert: Concert,
+  wishes: [Condition],
+  suspects: [Int],
+  rivals: [Int],
+  request: Int,
+) {
+  require are_narrowed(concert, wishes, suspects, rivals, request)
+  require orders_with(concert, wishes, rivals + [request]) <= 0
+  claim are_to_blame(concert, wishes, rivals, request)
+
+  prove every spared in rivals {
+    orders_with(concert, wishes, apart_from(spared, rivals) + [request]) > 0
+  } by {
+    more_leave_fewer(
+      concert,
+      wishes,
+      apart_from(spared, rivals) + [request],
+      apart_from(spared, suspects + rivals) + [request],
+    )
+  }
+}
