@@ -1,21 +1,81 @@
 // Words what became of each request, and how much freedom it uses up.
 import ./layout
-import ./plan { Plan }
-import ./requests { Ruling, Verdict }
+import ./meaning { order_count }
+import ./plan { Plan, Request }
+import ./requests { Ruling, Verdict, apart_from, orders_with }
+
+// The number of orders without a request, and with it.
+type Cost { before: Int, after: Int }
+  // No request seems to add orders, or to remove more than there are.
+  claim 0 <= @after <= @before and @before > 0
 
 // `possible` is the number of orders before any request, and `left` the number after them all.
 pub fn write(plan: Plan, ruling: Ruling, possible: Int, left: Int) -> Text {
+  spec wishes = plan.requests.map(request => request.condition)
+  proved require ruling.outcomes.size == wishes.size
+  proved require every index, outcome in ruling.outcomes {
+    outcome.orders_alone == orders_with(plan.concert, wishes, [index])
+  }
+
+  proved require possible == order_count(plan.concert)
+  proved require left == orders_with(plan.concert, wishes, ruling.granted) and left > 0
+
+  // Each request is listed in turn, with its own verdict.
+  claim entry.calls.size == plan.requests.size
+  claim before entry(index, request, verdict, _, _) {
+    index == entry.calls.size
+      and request == plan.requests[index]
+      and verdict == ruling.outcomes[index].verdict
+  }
+
+  // Its cost alone is from all the orders that work, to those that meet it.
+  claim before entry(index, _, _, alone, _) {
+    alone.before == order_count(plan.concert)
+      and alone.after == orders_with(plan.concert, wishes, [index])
+  }
+
+  // Its cost after the others is from the orders that meet the other granted requests, to those
+  // that meet them all.
+  claim before entry(index, _, verdict, _, after_others) {
+    (after_others is not none) == (verdict is :granted and ruling.granted.size > 1)
+      and if after_others is some(cost) {
+        cost.before == orders_with(plan.concert, wishes, apart_from(index, ruling.granted))
+          and cost.after == orders_with(plan.concert, wishes, ruling.granted)
+      }
+  }
+
+  proof requests.with_no_requests(plan.concert, wishes)
   var text = "\nREQUESTS (the cost is the share of orders that a request removes)\n"
   for index, request in plan.requests {
+    invariant entry.calls.size == index
+
+    proof requests.more_leave_fewer(plan.concert, wishes, [], [index])
+    proof requests.more_leave_fewer(plan.concert, wishes, [], ruling.granted)
+    proof requests.more_leave_fewer(
+      plan.concert,
+      wishes,
+      apart_from(index, ruling.granted),
+      ruling.granted,
+    )
     outcome = ruling.outcomes[index]
-    text += "{index + 1}. {request.choreographer}: {request.sentence}\n"
-    text += layout.paragraph(verdict_text(outcome.verdict), indent: 3)
-    text += "   Alone:            {cost_text(possible, outcome.orders_alone)}\n"
+    alone = Cost { before: possible, after: outcome.orders_alone }
+    var after_others: Cost? = none
     if outcome.verdict is :granted and ruling.granted.size > 1 {
       without = requests.count_without(plan.concert, plan.wishes(), ruling.granted, index)
-      text += "   After the others: {cost_text(without, left)}\n"
+      after_others = Cost { before: without, after: left }
     }
+
+    text += entry(index, request, outcome.verdict, alone, after_others)
   }
+
+  text
+}
+
+fn entry(index: Int, request: Request, verdict: Verdict, alone: Cost, after_others: Cost?) -> Text {
+  var text = "{index + 1}. {request.choreographer}: {request.sentence}\n"
+  text += layout.paragraph(verdict_text(verdict), indent: 3)
+  text += "   Alone:            {cost_text(alone)}\n"
+  if after_others is some(cost) { text += "   After the others: {cost_text(cost)}\n" }
 
   text
 }
@@ -32,14 +92,15 @@ fn verdict_text(verdict: Verdict) -> Text {
   }
 }
 
-fn cost_text(before: Int, after: Int) -> Text {
-  share = percent_removed(before, after).pad_start(6)
-  "costs {share}, leaving {after.with_commas()} of {before.with_noun("order")}"
+fn cost_text(cost: Cost) -> Text {
+  share = percent_removed(cost.before, cost.after).pad_start(6)
+  "costs {share}, leaving {cost.after.with_commas()} of {cost.before.with_noun("order")}"
 }
 
 // Rounding never makes a request look free, or look as if it left nothing.
 fn percent_removed(before: Int, after: Int) -> Text {
   require 0 <= after <= before, before > 0
+  claim (result == "0%") == (after == before) and (result == "100%") == (after == 0)
 
   if after == before { return "0%" }
   if after == 0 { return "100%" }

@@ -38,6 +38,7 @@ pub fn write(plan: Plan, sampling: Sampling, add: fn([u8]) fails io.Error) {
   ruling = requests.decide(concert, plan.wishes())
   agreed = requests.meeting(concert, plan.wishes(), ruling.granted)
   counted = Orders.of(agreed)
+  proof requests.with_no_requests(concert, plan.requests.map(request => request.condition))
   if not plan.requests.is_empty() {
     granted = "{ruling.granted.size} of {plan.requests.size.with_noun("request")} granted"
     counts.push((counted.total(), "and with {granted}"))

@@ -237,5 +237,7 @@ fn count_meeting(concert: Concert, wishes: [Condition], chosen: [Int]) -> Int {
 // Returns how many orders meet the other granted requests. That isn't always what withdrawing this
 // one would leave, since a request that it blocked might then be granted.
 pub fn count_without(concert: Concert, wishes: [Condition], granted: [Int], request: Int) -> Int {
+  claim result == orders_with(concert, wishes, apart_from(request, granted))
+
   count_meeting(concert, wishes, granted.filter(other => other != request))
 }

@@ -40,7 +40,13 @@ proof fn count_as_rules(concert: Concert, wishes: [Condition], chosen: [Int], st
   count_same(all, order => works(stricter, order), order => suits(concert, wishes, chosen, order))
 }
 
-proof fn more_leave_fewer(concert: Concert, wishes: [Condition], few: [Int], more: [Int]) {
+pub proof fn with_no_requests(concert: Concert, wishes: [Condition]) {
+  claim orders_with(concert, wishes, []) == order_count(concert)
+
+  count_as_rules(concert, wishes, [], concert)
+}
+
+pub proof fn more_leave_fewer(concert: Concert, wishes: [Condition], few: [Int], more: [Int]) {
   require every request in few { more.has(request) }
   claim 0 <= orders_with(concert, wishes, more) <= orders_with(concert, wishes, few)
 
