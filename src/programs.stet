@@ -8,6 +8,8 @@ pub data Sampling { count: Int, seed: Int } where count >= 0
 
 // Each program is written as it's drawn, since the producer may ask for any number of them.
 pub fn write(concert: Concert, counted: Orders, sampling: Sampling, add: fn([u8]) fails io.Error) {
+  claim if succeeds { listing.calls.size == min(sampling.count, counted.total()) }
+
   count = min(sampling.count, counted.total())
   if count == 0 { return }
   add("\nSAMPLE PROGRAMS ({count.with_commas()} of {counted.total().with_commas()})\n")

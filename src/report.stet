@@ -4,11 +4,11 @@ import unicode
 import ./concert { Concert }
 import ./costs
 import ./layout { Column, paragraph }
-import ./meaning { leaves_time_to_change, meets, works }
+import ./meaning { is_square, leaves_time_to_change, meets, order_count, works }
 import ./orders { Orders }
 import ./plan { Plan }
 import ./programs { Sampling }
-import ./requests
+import ./requests { cell_with, orders_with }
 
 pub fn write(plan: Plan, sampling: Sampling, add: fn([u8]) fails io.Error) {
   // No offered order puts a dancer in consecutive pieces unless the intermission separates them.
@@ -21,6 +21,58 @@ pub fn write(plan: Plan, sampling: Sampling, add: fn([u8]) fails io.Error) {
         meets(plan.concert, order, plan.requests[request].condition)
       }
     }
+  }
+
+  // An order is listed with this concert's titles and intermission.
+  claim before programs.listing(concert, _) { identical(concert, plan.concert) }
+
+  // There's one ruling, which is on the producer's own requests, and that's the one reported.
+  spec wishes = plan.requests.map(request => request.condition)
+  claim requests.decide.calls.size <= 1
+  claim before requests.decide(concert, asked) {
+    identical(concert, plan.concert) and asked == wishes
+  }
+
+  claim before costs.write(reported, ruling, _, _) {
+    identical(reported, plan) and any requests.decide(_, _) returned decided { decided == ruling }
+  }
+
+  // The grid is that of the orders which meet the granted requests, and every row and column sums
+  // to the number of those.
+  claim before grid(concert, rows) {
+    identical(concert, plan.concert)
+      and is_square(rows, concert.pieces.size)
+      and any requests.decide(_, _) returned ruling {
+        spec total = orders_with(plan.concert, wishes, ruling.granted)
+        (every piece, row in rows {
+          row.sum() == total and every slot, cell in row {
+            cell == cell_with(plan.concert, wishes, ruling.granted, piece, slot)
+          }
+        }) and every slot in 0..rows.size { rows.sum(row => row[slot]) == total }
+      }
+  }
+
+  // The counts go on from the one for the casts alone to that same total, or zero if no order
+  // works.
+  claim before count_table(counts) {
+    counts.get(1) is some((count, _))
+      and count == order_count(Concert { ..plan.concert, rules: [] })
+  }
+
+  claim before count_table(counts) {
+    counts.last() is some((total, _))
+      and if order_count(plan.concert) == 0 {
+        total == 0
+      } else {
+        any requests.decide(_, _) returned ruling {
+          total == orders_with(plan.concert, wishes, ruling.granted)
+        }
+      }
+  }
+
+  // The report only stops short when no order works.
+  claim if succeeds and order_count(plan.concert) > 0 {
+    grid called and programs.write called and (plan.requests.is_empty() or costs.write called)
   }
 
   concert = plan.concert
@@ -38,7 +90,7 @@ pub fn write(plan: Plan, sampling: Sampling, add: fn([u8]) fails io.Error) {
   ruling = requests.decide(concert, plan.wishes())
   agreed = requests.meeting(concert, plan.wishes(), ruling.granted)
   counted = Orders.of(agreed)
-  proof requests.with_no_requests(concert, plan.requests.map(request => request.condition))
+  proof requests.with_no_requests(concert, wishes)
   if not plan.requests.is_empty() {
     granted = "{ruling.granted.size} of {plan.requests.size.with_noun("request")} granted"
     counts.push((counted.total(), "and with {granted}"))
@@ -46,7 +98,7 @@ pub fn write(plan: Plan, sampling: Sampling, add: fn([u8]) fails io.Error) {
 
   add(count_table(counts))
   if not plan.requests.is_empty() { add(costs.write(plan, ruling, possible, counted.total())) }
-  add(grid(concert, counted))
+  add(grid(concert, counted.grid()))
   programs.write(concert, counted, sampling, add)
 }
 
@@ -70,6 +122,10 @@ fn summary(plan: Plan) -> Text {
 }
 
 fn counts_before_requests(concert: Concert, possible: Int) -> List<(Int, Text)> {
+  proved require possible == order_count(concert)
+  claim result.get(1) is some((count, _)) and count == order_count(Concert { ..concert, rules: [] })
+  claim result.last() is some((count, _)) and count == possible
+
   var in_all = 1
   for choices in 1..=concert.pieces.size { in_all *= choices }
   var counts: List<(Int, Text)> = [
@@ -90,8 +146,7 @@ fn count_table(counts: [(Int, Text)]) -> Text {
 }
 
 // The totals are added up from the cells, so that a reader can check them against the count.
-fn grid(concert: Concert, counted: Orders) -> Text {
-  rows = counted.grid()
+fn grid(concert: Concert, rows: [List<Int>]) -> Text {
   var columns = List.filled_by(rows.size, slot => Column {
     cells: with_total("Slot {slot + 1}", rows.map(row => row[slot])),
     starts_group: concert.intermission == slot,

@@ -1,7 +1,7 @@
 // Decides which requests are granted, and works out what each costs. A request is named by its
 // position in the list, and an earlier one wins when two can't both be met.
 import ./concert { Concert, Condition }
-import ./meaning { lineups, meets, order_count, works }
+import ./meaning { cell_count, lineups, meets, order_count, works }
 import ./orders
 
 part proofs/requests
@@ -30,6 +30,19 @@ pub spec fn suits(concert: Concert, wishes: [Condition], chosen: [Int], order: [
 pub spec fn orders_with(concert: Concert, wishes: [Condition], chosen: [Int]) -> Int {
   size = concert.pieces.size
   lineups(size, size).count(order => suits(concert, wishes, chosen, order))
+}
+
+// The number of those orders that put this piece in this slot.
+pub spec fn cell_with(
+  concert: Concert,
+  wishes: [Condition],
+  chosen: [Int],
+  piece: Int,
+  slot: Int,
+) -> Int {
+  size = concert.pieces.size
+  lineups(size, size)
+    .count(order => suits(concert, wishes, chosen, order) and order.get(slot) == piece)
 }
 
 pub spec fn are_requests(wishes: [Condition], chosen: [Int]) -> Bool {
@@ -223,6 +236,14 @@ pub fn meeting(concert: Concert, wishes: [Condition], chosen: [Int]) -> Concert 
 
   claim order_count(result) == orders_with(concert, wishes, chosen) by {
     count_as_rules(concert, wishes, chosen, result)
+  }
+
+  claim every piece in 0..concert.pieces.size {
+    every slot in 0..concert.pieces.size {
+      cell_count(result, piece, slot) == cell_with(concert, wishes, chosen, piece, slot)
+    }
+  } by {
+    cell_as_rules(concert, wishes, chosen, result, piece, slot)
   }
 
   concert.with_rules(chosen.map(request => wishes[request]))

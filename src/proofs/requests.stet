@@ -40,6 +40,31 @@ proof fn count_as_rules(concert: Concert, wishes: [Condition], chosen: [Int], st
   count_same(all, order => works(stricter, order), order => suits(concert, wishes, chosen, order))
 }
 
+proof fn cell_as_rules(
+  concert: Concert,
+  wishes: [Condition],
+  chosen: [Int],
+  stricter: Concert,
+  piece: Int,
+  slot: Int,
+) {
+  require has_as_rules(concert, wishes, chosen, stricter)
+  claim cell_count(stricter, piece, slot) == cell_with(concert, wishes, chosen, piece, slot)
+
+  spec all = lineups(concert.pieces.size, concert.pieces.size)
+  prove every order in all {
+    works(stricter, order) == suits(concert, wishes, chosen, order)
+  } by {
+    as_rules(concert, wishes, chosen, stricter, order)
+  }
+
+  count_same(
+    all,
+    order => meaning.puts(stricter, order, piece, slot),
+    order => suits(concert, wishes, chosen, order) and order.get(slot) == piece,
+  )
+}
+
 pub proof fn with_no_requests(concert: Concert, wishes: [Condition]) {
   claim orders_with(concert, wishes, []) == order_count(concert)
 
