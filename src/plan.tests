@@ -53,6 +53,19 @@ test "a line that isn't understood is refused, with its number" {
   expect error_in("# old line endings\rpiece C: Cleo") == "3: this line has a control character"
 }
 
+test "a sentence that can't be used is refused, as a rule or as a request" {
+  (sentence, message) = each(
+    ("A is next to A", "a piece can't be placed relative to itself"),
+    ("A is in slot 3", "a slot has to be a number from 1 to 2"),
+    ("A is in slots 2 to 1", "the lower slot has to come first"),
+    ("A is in slots 1-2", "can't understand \"1-2\" (--help lists the wordings)"),
+    ("A opens the first half", "the show has no halves, since it has no intermission"),
+    ("A is before B # for now", "there's no piece called \"b # for now\""),
+    ("A is before B, and opens the show", "there's no piece called \"b, and opens the show\""),
+  )
+  expect error_in("{each("rule", "request Maya")}: {sentence}") == "3: {message}"
+}
+
 test "a cast that could hide a dancer is refused" {
   name = each(
     "Ana and Ben",
@@ -162,9 +175,20 @@ test "a concert has from one to sixteen pieces" {
   expect error_in(more.join("\n")) == "17: a concert can have at most 16 pieces"
 }
 
-test "a damaged file is read or refused, without a panic" (at: u16, removed: u8, added: Text) {
+test "a damaged file is read in full or refused, without a panic" (
+  at: u16,
+  removed: u8,
+  added: Text,
+) {
   bytes = every_kind_of_line.bytes
   start = Int(at) % bytes.size
   end = min(start + removed % 8, bytes.size)
-  _ = parse(concat([bytes[..start], added, bytes[end..]]).utf8_lossy()) catch _ { return }
+  text = concat([bytes[..start], added, bytes[end..]]).utf8_lossy()
+  read = parse(text) catch _ { return }
+
+  // Each line that isn't blank or a comment has added one thing to the plan.
+  lines = text.lines().map(line => unicode.trim(line))
+  show = read.concert
+  expect lines.count(line => not line.is_empty() and not line.starts_with("#"))
+    == show.pieces.size + show.rules.size + read.requests.size + Int(show.intermission is not none)
 }
