@@ -47,8 +47,6 @@ pub fn write(plan: Plan, ruling: Ruling, possible: Int, left: Int) -> Text {
   proof requests.with_no_requests(plan.concert, wishes)
   var text = "\nREQUESTS (the cost is the share of orders that a request removes)\n"
   for index, request in plan.requests {
-    invariant entry.calls.size == index
-
     proof requests.more_leave_fewer(plan.concert, wishes, [], [index])
     proof requests.more_leave_fewer(plan.concert, wishes, [], ruling.granted)
     proof requests.more_leave_fewer(

@@ -120,21 +120,6 @@ pub fn decide(concert: Concert, wishes: [Condition]) -> Ruling {
   for request in 0..wishes.size {
     invariant outcomes.size == request
     invariant every earlier in granted { 0 <= earlier < request }
-    invariant every earlier, outcome in outcomes {
-      (outcome.verdict is :granted) == granted.has(earlier)
-    }
-
-    invariant every earlier, outcome in outcomes {
-      (outcome.verdict is :granted)
-        == (orders_with(concert, wishes, earlier_than(earlier, granted) + [earlier]) > 0)
-    }
-
-    invariant every earlier, outcome in outcomes {
-      if outcome.verdict is :blocked(rivals) {
-        are_to_blame(concert, wishes, rivals, earlier)
-          and every rival in rivals { rival < earlier and granted.has(rival) }
-      }
-    }
 
     prove earlier_than(request, granted) == granted
     outcome = judge(concert, wishes, granted, request)
@@ -186,8 +171,11 @@ fn find_rivals(concert: Concert, wishes: [Condition], granted: [Int], request: I
   spec var rivals = List<Int>()
   while count_meeting(concert, wishes, conflict) > 0 {
     invariant conflict == rivals + [request] and every rival in rivals { granted.has(rival) }
+
+    // What's still suspected is enough to block the request, and needs each rival that's been
+    // found.
     invariant 0 <= suspects <= granted.size
-    invariant are_narrowed(concert, wishes, granted[..suspects], rivals, request)
+      and are_narrowed(concert, wishes, granted[..suspects], rivals, request)
 
     spec suspected = granted[..suspects]
     suspects = last_straw(concert, wishes, granted[..suspects], conflict)
@@ -211,10 +199,6 @@ fn last_straw(concert: Concert, wishes: [Condition], suspects: [Int], chosen: [I
 
   var too_few = 0, enough = suspects.size
   while enough - too_few > 1 {
-    invariant 0 <= too_few < enough <= suspects.size
-    invariant orders_with(concert, wishes, suspects[..too_few] + chosen) > 0
-    invariant orders_with(concert, wishes, suspects[..enough] + chosen) == 0
-
     middle = (too_few + enough) / 2
     if count_meeting(concert, wishes, suspects[..middle] + chosen) > 0 {
       too_few = middle

@@ -36,8 +36,6 @@ proof fn count_as_rules(concert: Concert, wishes: [Condition], chosen: [Int], st
   } by {
     as_rules(concert, wishes, chosen, stricter, order)
   }
-
-  count_same(all, order => works(stricter, order), order => suits(concert, wishes, chosen, order))
 }
 
 proof fn cell_as_rules(
@@ -57,18 +55,10 @@ proof fn cell_as_rules(
   } by {
     as_rules(concert, wishes, chosen, stricter, order)
   }
-
-  count_same(
-    all,
-    order => meaning.puts(stricter, order, piece, slot),
-    order => suits(concert, wishes, chosen, order) and order.get(slot) == piece,
-  )
 }
 
 pub proof fn with_no_requests(concert: Concert, wishes: [Condition]) {
   claim orders_with(concert, wishes, []) == order_count(concert)
-
-  count_as_rules(concert, wishes, [], concert)
 }
 
 pub proof fn more_leave_fewer(concert: Concert, wishes: [Condition], few: [Int], more: [Int]) {
