@@ -26,8 +26,16 @@ pub fn write(plan: Plan, sampling: Sampling, add: fn([u8]) fails io.Error) {
   // An order is listed with this concert's titles and intermission.
   claim before programs.listing(concert, _) { identical(concert, plan.concert) }
 
-  // There's one ruling, which is on the producer's own requests, and that's the one reported.
+  // The samples are drawn as the producer asked, from all the orders that meet the granted
+  // requests.
   spec wishes = plan.requests.map(request => request.condition)
+  claim before programs.write(_, counted, asked, _) {
+    asked == sampling and any requests.decide(_, _) returned ruling {
+      counted.total() == orders_with(plan.concert, wishes, ruling.granted)
+    }
+  }
+
+  // There's one ruling, which is on the producer's own requests, and that's the one reported.
   claim requests.decide.calls.size <= 1
   claim before requests.decide(concert, asked) {
     identical(concert, plan.concert) and asked == wishes
