@@ -9,7 +9,10 @@
   that's earlier in the file wins, and the report names the requests that stand in the loser's way.
 - **What is a request's cost?** Here it's the share of orders that the request removes. That
   depends on what else is granted, so the report gives it twice: for the request alone, and on top
-  of the other granted requests.
+  of the other granted requests. Neither is what withdrawing it would give back, if a request that
+  it blocked would then be granted. That would take a new ruling for each granted request.
+- **May a title have a colon?** SPEC.md gives no format. Here it may, but only in double quotes,
+  since nothing else tells `Study: Water: Ana` from `Tidal: Ana: lead`, where a guess loses Ana.
 
 ## Rules that must always hold
 1. No offered order puts a dancer in consecutive pieces, unless the intermission separates them.
@@ -18,6 +21,9 @@
 4. A request is declared impossible only when it leaves zero orders.
 5. Every row and column of the grid sums to the total count.
 6. No line of the producer's file is ignored or guessed at. One that isn't understood is an error.
+7. A request is granted whenever it leaves an order together with the earlier granted ones.
+8. A refusal names only granted requests that block it together, and none that needn't be named.
+9. The counts in a cost are exact.
 
 ## Other rules
 - A show has one intermission or none. Without one, a sentence about a half is an error.

@@ -79,20 +79,38 @@ options, and 3 if the report couldn't be written.
 
 ## What's proved, and what's tested
 These are proved for every concert, once its file has been read. src/meaning.stet defines an order
-that works, and counts them by trying every lineup.
+that works, and counts them by trying every lineup. src/requests.stet does the same for requests.
 - No sample order puts a dancer in consecutive pieces unless the intermission separates them. Each
-  has every piece once, and keeps every rule and every granted request.
-- The counter gives exactly the number of orders that work, and so does each cell of the grid.
-- Every row and column of the grid sums to the total count.
-- A request is judged impossible when no order meets it, and only then. The granted requests
-  together leave at least one order.
+  has every piece once, and keeps every rule and every granted request. There are as many samples
+  as were asked for, or as there are orders if that's fewer.
+- The count with time for every costume change is exact. So is the last count, of the orders that
+  keep every rule and granted request, and so is each cell of their grid.
+- Every row and column of the grid sums to that last count.
+- The report only stops before the requests and the grid if no order works, or it can't be written.
+- A request is judged impossible when no order meets it, and only then.
+- A request is granted when it leaves an order together with the earlier granted ones, and only
+  then. So nobody is turned down while an order that keeps all that was granted would suit them.
+- The requests that a refusal names are earlier, granted ones. Together they leave it no order, and
+  without any one of them the rest would leave it one.
+- Each request is listed once, in order, with its own verdict. The two counts in each of its costs,
+  "alone" and "after the others", are exact. A cost is 0% or 100% only when that's exact.
 
-These are only tested, the first two against a model that lists every order of up to six pieces:
-- A request that fits with the earlier granted ones is granted. A refusal names requests that
-  really conflict with it, and none that needn't be named. The cost "after the others" is right.
+The proofs start from the pieces, casts and conditions that were read, and stop where the numbers,
+verdicts and orders are handed over to be worded. These are only tested:
+- Reading the file, which includes matching up dancers' names, and that no line is ignored.
+- Wording the report: rounding its percentages, and putting each number, verdict and title in its
+  place. Also its opening summary, the count "in all", and the count with the rules when there are
+  requests too.
+- Which requests a refusal names, when several sets of them would do.
 - The samples are all different, and any order that works can be drawn.
-- Reading the file, which includes matching up dancers' names.
-- Wording the report: its percentages, and putting each number, verdict and title in its place.
 
-That no count overflows is checked at run time. test/full_size.py checks the built program's grid
-and samples at sixteen pieces.
+To test those together, src/model_show.tests makes up producers' files of up to six pieces, and
+works out their reports by listing every order. All that the command prints has to match, apart from
+spacing and which samples are drawn. test/full_size.py checks the built program's grid, samples and
+costs "after the others" at sixteen pieces.
+
+That no count overflows is checked at run time.
+
+Nothing can check that a cast is what the producer meant. A misspelled name, or two with only a
+space or a hyphen between them, is taken for a new dancer, and a name before the line's colon is
+part of the title. So read the titles in the grid, and the dancers who are in only one piece.
