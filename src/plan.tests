@@ -116,6 +116,31 @@ test "a period or quotes around a cast don't make a dancer someone else" {
   expect parse("piece A: {cast}").concert.pieces[0].cast == Set.of(["ana", "ben"])
 }
 
+// Whether two casts, as they're typed, are read as having someone in common.
+fn share_a_dancer(first: Str, second: Str) -> Bool {
+  pieces = parse("piece A: {first}\npiece B: {second}").concert.pieces
+  pieces[0].cast.has_any(pieces[1].cast)
+}
+
+test "the marks in and around a name don't make a dancer someone else" {
+  (first, second) = each(
+    ("Ana", "'Ana, Ben'"),
+    ("Ana", "‘Ana’"),
+    ("Ana", "-Ana, -Ben"),
+    ("Ana", "_Ana_"),
+    ("J. R. Lee", "J.R. Lee"),
+    ("Ana B. Lee", "Ana B Lee"),
+    ("Mary-Kate", "Mary Kate"),
+  )
+  expect share_a_dancer(first, second)
+}
+
+test "a footnote, a word processor's bullet or a marked \"and\" can't hide a dancer" {
+  name = each("Ana¹", "\u{f0b7} Ana", "Ana 'and' Ben")
+  expect error_in("piece C: {name}")
+    == "3: \"{name}\" doesn't look like one name: list only names, with commas between them"
+}
+
 // This doesn't ask which lines are refused, only that one which is read loses nobody.
 test "whatever mark follows a dancer, she's in the cast or the line is refused" {
   for code in 0..0x3100 {
