@@ -141,6 +141,48 @@ test "a footnote, a word processor's bullet or a marked \"and\" can't hide a dan
     == "3: \"{name}\" doesn't look like one name: list only names, with commas between them"
 }
 
+test "only a letter, a digit or an accent can turn a name into someone else's" {
+  for code in 0..0x10000 {
+    char = Char.of(u32(code)) else continue
+    category = unicode.category(char).label
+    if category.starts_with("L") or category is "Nd" | "Nl" | "Mn" | "Mc" { continue }
+    for cast in ["Ana{char}", "{char}Ana", "{char} Ana"] {
+      read = parse("piece A: {cast}") catch _ { continue }
+      expect read.concert.pieces[0].cast == Set.of(["ana"])
+    }
+  }
+}
+
+// "Dan A." and "Dana" are two people, so it matters where the words end.
+type Word = dan | a | dana
+
+table Joint  | typed: Str {
+  space      | " "
+  hyphen     | "-"
+  period     | "."
+  spaced     | ". "
+  apostrophe | "’"
+  underscore | "_"
+  dot        | "·"
+}
+
+fn typed_name(words: [Word], between: Joint, around: Joint) -> Text {
+  edge = around.typed.trim()
+  "{edge}{words.map(word => word.name).join(between.typed)}{edge}"
+}
+
+test "two names are one dancer just when they have the same words" (joints: [Joint; 4]) {
+  spellings: List<List<Word>> = [[:dana], [:dan], [:dan, :a], [:a, :dan], [:dan, :a, :dana]]
+  for first in spellings {
+    for second in spellings {
+      expect (first == second) == share_a_dancer(
+        typed_name(first, joints[0], joints[1]),
+        typed_name(second, joints[2], joints[3]),
+      )
+    }
+  }
+}
+
 // This doesn't ask which lines are refused, only that one which is read loses nobody.
 test "whatever mark follows a dancer, she's in the cast or the line is refused" {
   for code in 0..0x3100 {
