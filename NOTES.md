@@ -31,9 +31,11 @@
 - A cast may be empty, as for a film. A dancer who's listed twice in one cast counts once.
 - Names and titles also match across invisible characters, double quotes and curly apostrophes.
   Accents count.
-- A dancer's name can't contain a tab, the word "and", a mark that stands alone, or any mark but a
-  hyphen, an apostrophe, a period, an underscore, a middle dot or double quotes, since it would
-  probably hide another dancer's name. A period at either end of a name is ignored.
+- A dancer's name has only letters, accents, digits, spaces, and these marks: a hyphen, an
+  apostrophe, a period, an underscore, a middle dot and double quotes. It can't have the word "and"
+  or a mark that stands alone. Anything else would probably hide a dancer.
+- A dancer is known by the words of her name, whichever marks are between or around them. So
+  "Mary-Kate" is "Mary Kate", but "Dan A." isn't "Dana".
 - A title that has a colon is printed without the quotes around it. Other titles keep theirs.
 - Two pieces can't have the same title, and a piece can't be placed relative to itself.
 - A line with a control character other than a tab is an error. Only the first error is reported.

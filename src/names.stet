@@ -18,21 +18,33 @@ pub fn key(name: Str) -> Text {
   unicode.name_key(tidy(visible)).replace("’", "'").replace("‘", "'")
 }
 
-// A cast may end with a period, which mustn't make its last dancer someone else.
-pub fn dancer_key(name: Str) -> Text { key(name).trim_chars(ascii_set(". ")) }
+// A dancer is known by the words of her name, so "J.R. Lee" is "J. R. Lee", but "Dan A." isn't
+// "Dana".
+pub fn dancer_key(name: Str) -> Text {
+  spelled = key(name)
+  words = unicode.split_where(spelled, char => char == ' ' or is_mark(char))
+  words.filter(word => not word.is_empty()).join(" ")
+}
 
 // Taking "Ana + Ben" or "Ben (lead)" for a new dancer would hide Ben's costume change. There are
-// too many ways to write those to list them, so this lists the marks that a name may have.
+// too many ways to write those to list them, so this lists what a name may have.
 pub fn is_one_name(name: Str) -> Bool {
-  not name.has('\t') and key(name).words().all(word => is_part_of_a_name(word))
+  not name.has('\t')
+    and key(name).words().all(word => is_part_of_a_name(word))
+    and not dancer_key(name).words().has("and")
 }
 
 fn is_part_of_a_name(word: Str) -> Bool {
-  marks = word.char_list().filter(char => unicode.is_punctuation_or_symbol(char))
-  word != "and"
-    and marks.size < word.char_count()
-    and marks.all(mark => mark is '-' | '\'' | '.' | '_' | '·' | '・')
+  chars = word.char_list()
+  chars.any(char => is_spelling(char)) and chars.all(char => is_spelling(char) or is_mark(char))
 }
+
+fn is_spelling(char: Char) -> Bool {
+  unicode.is_letter(char)
+    or unicode.category(char) is :nonspacing_mark | :spacing_mark | :decimal_number | :letter_number
+}
+
+fn is_mark(char: Char) -> Bool { char is '-' | '\'' | '.' | '_' | '·' | '・' }
 
 expect key(" Ana \u{a0} MARÍA\t") == key("ana mari\u{301}a")
 expect key("O’Neil\u{200b}") == key("O'Neil")
