@@ -135,6 +135,17 @@ test "the marks in and around a name don't make a dancer someone else" {
   expect share_a_dancer(first, second)
 }
 
+test "capitals, or another keyboard, don't make a dancer someone else" {
+  (first, second) = each(
+    ("Yıldız", "YILDIZ"),
+    ("İpek", "ipek"),
+    ("O'Neil", "O\u{2bc}Neil"),
+    ("Ka‘iulani", "Ka\u{2bb}iulani"),
+    ("Ana", "Ａｎａ"),
+  )
+  expect share_a_dancer(first, second)
+}
+
 test "a footnote, a word processor's bullet or a marked \"and\" can't hide a dancer" {
   name = each("Ana¹", "\u{f0b7} Ana", "Ana 'and' Ben")
   expect error_in("piece C: {name}")
