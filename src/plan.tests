@@ -146,6 +146,26 @@ test "capitals, or another keyboard, don't make a dancer someone else" {
   expect share_a_dancer(first, second)
 }
 
+test "every letter is the same in either case, and in any of its forms" {
+  for code in 0..0x10000 {
+    char = Char.of(u32(code)) else continue
+    if not unicode.is_letter(char) { continue }
+    name = "A{char}a"
+    for respelled in [unicode.upper(name), unicode.lower(name), unicode.nfkd(name)] {
+      if respelled == name { continue }
+      expect names.dancer_key(respelled) == names.dancer_key(name)
+    }
+  }
+}
+
+// Unicode counts the last eight as letters, but they all look like an apostrophe.
+test "every shape of apostrophe is the same, in a name or a title" {
+  for shape in "‘’\u{2b9}\u{2bb}\u{2bc}\u{2bd}\u{2be}\u{2bf}\u{2c8}\u{a78c}".chars {
+    expect share_a_dancer("O'Neil", "O{shape}Neil")
+    expect error_in("piece Pele's Fire:\nrule: Pele{shape}s Fire opens the show") == "no error"
+  }
+}
+
 test "a footnote, a word processor's bullet or a marked \"and\" can't hide a dancer" {
   name = each("Ana¹", "\u{f0b7} Ana", "Ana 'and' Ben")
   expect error_in("piece C: {name}")
