@@ -29,8 +29,8 @@
 - A show has one intermission or none. Without one, a sentence about a half is an error.
 - If the casts and rules leave no order, the report says so and stops, and judges no request.
 - A cast may be empty, as for a film. A dancer who's listed twice in one cast counts once.
-- Names and titles also match across invisible characters, double quotes and curly apostrophes.
-  Accents count.
+- Names and titles also match across invisible characters, double quotes and any shape of
+  apostrophe, and names across full-width letters. Accents count, but the dot on an i doesn't.
 - A dancer's name has only letters, accents, digits, spaces, and these marks: a hyphen, an
   apostrophe, a period, an underscore, a middle dot and double quotes. It can't have the word "and"
   or a mark that stands alone. Anything else would probably hide a dancer.

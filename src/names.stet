@@ -15,13 +15,23 @@ pub fn key(name: Str) -> Text {
     }
   }
 
-  unicode.name_key(tidy(visible)).replace("’", "'").replace("‘", "'")
+  unicode.split_where(caseless(tidy(visible)), char => is_apostrophe(char)).join("'")
+}
+
+// Turkish pairs I with ı and İ with i, where other languages pair I with i. So all four are one.
+fn caseless(text: Str) -> Text {
+  unicode.name_key(unicode.upper(text)).replace("i\u{307}", "i")
+}
+
+// Unicode counts most of these as letters, such as the Hawaiian ʻokina.
+fn is_apostrophe(char: Char) -> Bool {
+  char is '‘' | '’' | '\u{2b9}' | '\u{2bb}'..='\u{2bf}' | '\u{2c8}' | '\u{a78c}'
 }
 
 // A dancer is known by the words of her name, so "J.R. Lee" is "J. R. Lee", but "Dan A." isn't
 // "Dana".
 pub fn dancer_key(name: Str) -> Text {
-  spelled = key(name)
+  spelled = key(unicode.nfkc(name))  // A Japanese keyboard may type "Ana" as "Ａｎａ".
   words = unicode.split_where(spelled, char => char == ' ' or is_mark(char))
   words.filter(word => not word.is_empty()).join(" ")
 }
