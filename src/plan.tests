@@ -93,6 +93,11 @@ test "a cast that could hide a dancer is refused" {
     == "3: \"Ana Ben\" doesn't look like one name: list only names, with commas between them"
 }
 
+test "two juniors aren't taken to share a dancer called Jr." {
+  expect error_in("piece C: Ben Lee, Jr.\npiece D: Sam Cole, Jr.")
+    == "3: \"Jr.\" looks like the end of a name: take out the comma before it"
+}
+
 test "a name may have the marks that real names have" {
   name = each(
     "Mary-Kate O’Neil",
