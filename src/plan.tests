@@ -98,6 +98,20 @@ test "two juniors aren't taken to share a dancer called Jr." {
     == "3: \"Jr.\" looks like the end of a name: take out the comma before it"
 }
 
+test "however a generation is typed, a file that's read has just the dancers who were meant" {
+  suffix = each("Jr", "Jnr", "Sr", "Snr", "II", "III", "IV")
+  ending = each(suffix, suffix.upper_ascii(), suffix.lower_ascii()) + each("", ".")
+  joint = each(" ", ",", ", ")
+  read = parse(
+    "piece A: Ana, Ben Lee{joint}{ending}\npiece B: Sam Cole{joint}{ending}, J.R."
+  ) catch _ {
+    expect joint.has(',')
+    return
+  }
+
+  expect read.dancers.size == 4 and read.concert.pieces.all(piece => piece.cast.size == 2)
+}
+
 test "a name may have the marks that real names have" {
   name = each(
     "Mary-Kate O’Neil",
