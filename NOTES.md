@@ -36,6 +36,8 @@
   or a mark that stands alone. Anything else would probably hide a dancer.
 - A dancer is known by the words of her name, whichever marks are between or around them. So
   "Mary-Kate" is "Mary Kate", but "Dan A." isn't "Dana".
+- Jr, Jnr, Sr, Snr, II, III or IV alone is an error, since it's probably the end of "Ben Lee, Jr."
+  A dancer who goes by those initials is written "J.R."
 - A title that has a colon is printed without the quotes around it. Other titles keep theirs.
 - Two pieces can't have the same title, and a piece can't be placed relative to itself.
 - A line with a control character other than a tab is an error. Only the first error is reported.

@@ -44,6 +44,11 @@ pub fn is_one_name(name: Str) -> Bool {
     and not dancer_key(name).words().has("and")
 }
 
+// Taking the end of "Ben Lee, Jr." for a dancer would keep every junior's pieces apart.
+pub fn is_generation(name: Str) -> Bool {
+  dancer_key(name) is "jr" | "jnr" | "sr" | "snr" | "ii" | "iii" | "iv"
+}
+
 fn is_part_of_a_name(word: Str) -> Bool {
   chars = word.char_list()
   chars.any(char => is_spelling(char)) and chars.all(char => is_spelling(char) or is_mark(char))

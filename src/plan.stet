@@ -118,6 +118,10 @@ fn Draft.add_dancer(edit self, typed: Str) -> Text {
     refuse("\"{name}\" doesn't look like one name: list only names, with commas between them")
   }
 
+  if names.is_generation(name) {
+    refuse("\"{name}\" looks like the end of a name: take out the comma before it")
+  }
+
   _ = @dancers.get_or_insert(key, name)
   key
 }
