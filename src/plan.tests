@@ -268,6 +268,12 @@ test "a title in quotes may have a colon, and a sentence may leave the quotes ou
   expect show.rules == [Condition { piece: 0, place: :relative(:before, 1) }]
 }
 
+test "the start of a title isn't taken for a request's choreographer" {
+  pieces = "piece \"Reprise: A\": Cleo"
+  expect error_in("{pieces}\nrequest Reprise: A closes the show")
+    == "4: \"Reprise\" may be part of a title: expected \"request CHOREOGRAPHER: SENTENCE\""
+}
+
 test "quotes can't take in a cast" {
   line = each(`"C: Ana, Ben"`, `"C: Ana, Ben`, `"C: Ana, "Bo" Lee: lead`, `"C: D" Ana: Ben`)
   expect error_in("piece {line}") == "3: expected \"piece TITLE: DANCER, DANCER\""
