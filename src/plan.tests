@@ -274,6 +274,18 @@ test "the start of a title isn't taken for a request's choreographer" {
     == "4: \"Reprise\" may be part of a title: expected \"request CHOREOGRAPHER: SENTENCE\""
 }
 
+test "whatever the titles, a request needs a choreographer and is about the piece that it names" {
+  titles = ["Tidal", "Reprise", "Reprise: Tidal", "Act 2 : Reprise: Tidal"]
+  pieces = titles.map(title => "piece \"{title}\":\n").join("")
+  piece = each(0..titles.size)
+  quote = each("", "\"")
+  predicate = each("closes the show", "is not in slot 2")
+  sentence = "{quote}{titles[piece]}{quote} {predicate}"
+  respaced = sentence.replace(": ", each(": ", ":", " : "))
+  expect parse("{pieces}request {respaced}") fails Error { line_number: 5, .. }
+  expect parse("{pieces}request Maya: {sentence}").requests[0].condition.piece == piece
+}
+
 test "quotes can't take in a cast" {
   line = each(`"C: Ana, Ben"`, `"C: Ana, Ben`, `"C: Ana, "Bo" Lee: lead`, `"C: D" Ana: Ben`)
   expect error_in("piece {line}") == "3: expected \"piece TITLE: DANCER, DANCER\""
