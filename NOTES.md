@@ -41,7 +41,8 @@
 - A title that has a colon is printed without the quotes around it. Other titles keep theirs.
 - Two pieces can't have the same title, and a piece can't be placed relative to itself.
 - A line with a control character other than a tab is an error. Only the first error is reported.
-- A request's choreographer is only a label, so anyone may ask about any piece.
+- A request's choreographer is only a label, so anyone may ask about any piece. But it's an error if
+  the label and the start of the sentence spell a title, as in "request Reprise: Tidal opens…".
 - When several sets of requests block one, the report names one set, preferring earlier requests.
 - A cost is rounded to a tenth of a percent, but is 0% or 100% only when that's exact.
 - Every order that works is equally likely as a sample. If there are fewer than were asked for, all

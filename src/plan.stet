@@ -166,6 +166,14 @@ fn Draft.finish(self) -> Plan {
   var concert = Concert { pieces: @pieces, intermission: @intermission?.after, rules: [] }
   var requests = List<Request>()
   for sentence in @sentences {
+    if sentence.choreographer is some(name)
+        and @pieces.any(piece => splits_title(name, sentence.text, piece.title)) {
+      fail Error {
+        line_number: sentence.line_number,
+        message: "\"{name}\" may be part of a title: expected \"request CHOREOGRAPHER: SENTENCE\"",
+      }
+    }
+
     condition = wording.read_condition(concert, sentence.text) catch mistake {
       fail Error { line_number: sentence.line_number, message: mistake.message() }
     }
@@ -178,4 +186,11 @@ fn Draft.finish(self) -> Plan {
   }
 
   Plan { concert, requests, dancers: @dancers }
+}
+
+// Without a choreographer, "request Reprise: Tidal closes the show" would be about Tidal.
+fn splits_title(choreographer: Str, sentence: Str, title: Str) -> Bool {
+  (start, some(rest)) = title.cut(':') else return false
+  names.key(choreographer) == names.key(start)
+    and names.key(sentence).starts_with("{names.key(rest)} ")
 }
