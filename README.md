@@ -93,12 +93,13 @@ that works, and counts them by trying every lineup. src/requests.stet does the s
 - The requests that a refusal names are earlier, granted ones. Together they leave it no order, and
   without any one of them the rest would leave it one.
 - Each request is listed once, in order, with its own verdict. The two counts in each of its costs,
-  "alone" and "after the others", are exact. A cost is 0% or 100% only when that's exact.
+  "alone" and "after the others", are exact.
+- A cost is rounded to the nearest tenth of a percent, but to 0% or 100% only when that's exact.
 
 The proofs start from the pieces, casts and conditions that were read, and stop where the numbers,
 verdicts and orders are handed over to be worded. These are only tested:
 - Reading the file, which includes matching up dancers' names, and that no line is ignored.
-- Wording the report: rounding its percentages, and putting each number, verdict and title in its
+- Wording the report: writing out each number, verdict and title, and putting it in its
   place. Also its opening summary, the count "in all", and the count with the rules when there are
   requests too.
 - Which requests a refusal names, when several sets of them would do.

@@ -95,18 +95,43 @@ fn cost_text(cost: Cost) -> Text {
   "costs {share}, leaving {cost.after.with_commas()} of {cost.before.with_noun("order")}"
 }
 
-// Rounding never makes a request look free, or look as if it left nothing.
+// A share of the orders. Rounding never makes a request look free, or look as if it left nothing.
+type Share = nothing | hardly_any | tenths(of_a_percent: Int) | nearly_all | all
+
+fn share_removed(before: Int, after: Int) -> Share {
+  require 0 <= after <= before, before > 0
+  claim (result is :nothing) == (after == before) and (result is :all) == (after == 0)
+  claim if result is :tenths(tenths) { 0 < tenths < 1000 }
+
+  // It's never out by more than half a tenth of a percent.
+  claim match result {
+    :hardly_any => 2000 * (before - after) <= before
+    :tenths(tenths) =>
+      (2 * tenths - 1) * before <= 2000 * (before - after) <= (2 * tenths + 1) * before
+    :nearly_all => 2000 * after <= before
+    :nothing | :all => true
+  }
+
+  if after == before { return :nothing }
+  if after == 0 { return :all }
+  tenths = (before - after).mul_div(1000, before, :half_even) else never
+  match tenths {
+    0 => :hardly_any
+    1000 => :nearly_all
+    else => :tenths(tenths)
+  }
+}
+
 fn percent_removed(before: Int, after: Int) -> Text {
   require 0 <= after <= before, before > 0
   claim (result == "0%") == (after == before) and (result == "100%") == (after == 0)
 
-  if after == before { return "0%" }
-  if after == 0 { return "100%" }
-  tenths = (before - after).mul_div(1000, before, :half_even) else never
-  match tenths {
-    0 => "<0.1%"
-    1000 => ">99.9%"
-    else => "{tenths / 10}.{tenths % 10}%"
+  match share_removed(before, after) {
+    :nothing => "0%"
+    :hardly_any => "<0.1%"
+    :tenths(tenths) => "{tenths / 10}.{tenths % 10}%"
+    :nearly_all => ">99.9%"
+    :all => "100%"
   }
 }
 
