@@ -83,8 +83,8 @@ that works, and counts them by trying every lineup. src/requests.stet does the s
 - No sample order puts a dancer in consecutive pieces unless the intermission separates them. Each
   has every piece once, and keeps every rule and every granted request. There are as many samples
   as were asked for, or as there are orders if that's fewer.
-- The count with time for every costume change is exact. So is the last count, of the orders that
-  keep every rule and granted request, and so is each cell of their grid.
+- The count with time for every costume change is exact. So are the count with the rules, the last
+  count, of the orders that keep every rule and granted request, and each cell of their grid.
 - Every row and column of the grid sums to that last count.
 - The report only stops before the requests and the grid if no order works, or it can't be written.
 - A request is judged impossible when no order meets it, and only then.
@@ -99,9 +99,8 @@ that works, and counts them by trying every lineup. src/requests.stet does the s
 The proofs start from the pieces, casts and conditions that were read, and stop where the numbers,
 verdicts and orders are handed over to be worded. These are only tested:
 - Reading the file, which includes matching up dancers' names, and that no line is ignored.
-- Wording the report: writing out each number, verdict and title, and putting it in its
-  place. Also its opening summary, the count "in all", and the count with the rules when there are
-  requests too.
+- Wording the report: writing out each number, verdict and title, and putting it in its place. Also
+  its opening summary, and the count "in all".
 - Which requests a refusal names, when several sets of them would do.
 - The samples are all different, and any order that works can be drawn.
 

@@ -60,11 +60,17 @@ pub fn write(plan: Plan, sampling: Sampling, add: fn([u8]) fails io.Error) {
       }
   }
 
-  // The counts go on from the one for the casts alone to that same total, or zero if no order
-  // works.
+  // The counts go on from the one for the casts alone, by the one with the rules, to that same
+  // total, or zero if no order works.
+  claim if succeeds { count_table called }
   claim before count_table(counts) {
     counts.get(1) is some((count, _))
       and count == order_count(Concert { ..plan.concert, rules: [] })
+  }
+
+  claim before count_table(counts) {
+    plan.concert.rules.is_empty()
+      or (counts.get(2) is some((count, _)) and count == order_count(plan.concert))
   }
 
   claim before count_table(counts) {
@@ -133,6 +139,7 @@ fn counts_before_requests(concert: Concert, possible: Int) -> List<(Int, Text)> 
   proved require possible == order_count(concert)
   claim result.get(1) is some((count, _)) and count == order_count(Concert { ..concert, rules: [] })
   claim result.last() is some((count, _)) and count == possible
+  claim concert.rules.is_empty() or result.size == 3
 
   var in_all = 1
   for choices in 1..=concert.pieces.size { in_all *= choices }
