@@ -10,7 +10,8 @@ orders put each piece in each slot, and sample programs.
 
 With no file, it reads standard input. `--samples` sets the number of sample programs (3), and
 another `--seed` draws other ones. The sixteen pieces of spring.txt take about half a second, and
-each further request adds about a twentieth.
+each further request adds about a twentieth. One that many others block together can add half a
+second, to find out which they are.
 
 ## The concert's file
 This is examples/small.txt. Lines may come in any order, and one that starts with `#` is a comment.
@@ -75,7 +76,8 @@ request that it blocked may then be granted. To see what that would leave, put a
 line and run the command again.
 
 The exit code is 0 for a report, even one that finds no order, 2 for a mistake in the file or the
-options, and 3 if the report couldn't be written.
+options, and 3 if the report couldn't be written. A closed pipe, as with `| head`, ends it quietly
+by SIGPIPE, which a shell shows as 141.
 
 ## What's proved, and what's tested
 These are proved for every concert, once its file has been read. src/meaning.stet defines an order

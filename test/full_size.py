@@ -4,6 +4,7 @@ import math
 import os
 import random
 import re
+import signal
 import subprocess
 from pathlib import Path
 
@@ -131,8 +132,17 @@ def test_lost_output():
     assert done.returncode == 3 and "the report is incomplete" in done.stderr, done
 
 
+def test_closed_pipe():
+    reading, writing = os.pipe()
+    os.close(reading)
+    done = subprocess.run([PROGRAM, EXAMPLE], stdout=writing, stderr=subprocess.PIPE, text=True)
+    os.close(writing)
+    assert (done.returncode, done.stderr) == (-signal.SIGPIPE, ""), done
+
+
 test_example()
 test_cost_after_the_others()
 test_the_most_orders()
 test_large_casts_and_many_requests()
 test_lost_output()
+test_closed_pipe()
