@@ -1,6 +1,14 @@
 # Notes
 
 ## Open questions
+- **Should the file list the company's dancers?** SPEC.md only has the producer enter casts. So here
+  "Ana Ben", "Ana or Ben", "Everyone" and "TBD" each count as a dancer, and "Lee, Ana" as two. That
+  can put Ana in consecutive pieces, or make a request look impossible, and the report gives no hint
+  if the mistake is in two pieces. With a roster, any other name could be refused, at the price of
+  typing each once more. Or the report could list every dancer's pieces.
+- **Should a title with a comma need quotes too?** Here it doesn't, so if the first colon is left
+  out of `piece Tidal: Ana, understudy: Cleo`, Ana becomes part of the title. Quotes would catch
+  that, but `piece Hello, Goodbye: Ana` would then be refused.
 - **Are the two pieces on either side of the intermission adjacent?** SPEC.md says that the
   intermission excuses a shared dancer, and is silent on "pieces that cannot be adjacent". Here
   they aren't adjacent, for any purpose. If two pieces shouldn't meet even across the intermission,

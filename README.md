@@ -26,8 +26,9 @@ This is examples/small.txt. Lines may come in any order, and one that starts wit
     request Maya: Tidal opens the second half
     request Jonah: Ember closes the show
 
-A cast is only names, with commas between them, so put a note on a comment line of its own. A title
-that has a colon goes in double quotes, as in `piece "Study 2: Water": Ana, Ben`.
+A cast is only names, with commas between them, so put a note on a comment line of its own. Every
+comma starts a new dancer, so write `Ben Lee Jr.`, and not `Lee, Ben`. A title that has a colon goes
+in double quotes, as in `piece "Study 2: Water": Ana, Ben`.
 
 A **rule** always holds. **Requests** are granted from the top, each as long as it leaves an order.
 Either is a piece's title, followed by one of these:
@@ -38,8 +39,9 @@ Either is a piece's title, followed by one of these:
 | `is`, `is not` | `in the first half`, `in the second half`, `in slot 3`, `in slots 3 to 5` |
 | `is`, `is not` | `before`, `after`, `right before`, `right after` or `next to`, and another title |
 
-The pieces on either side of the intermission aren't next to each other. Case and spacing don't
-matter, but spelling does, so the report lists the dancers who are in only one piece for you to check.
+The pieces on either side of the intermission aren't next to each other. Case and extra spaces don't
+matter, nor do the marks between the words of a dancer's name. Spelling does, so the report lists
+the dancers who are in only one piece for you to check.
 
 ## The report
 This is the middle of the report on small.txt:
@@ -113,6 +115,12 @@ costs "after the others" at sixteen pieces.
 
 That no count overflows is checked at run time.
 
-Nothing can check that a cast is what the producer meant. A misspelled name, or two with only a
-space or a hyphen between them, is taken for a new dancer, and a name before the line's colon is
-part of the title. So read the titles in the grid, and the dancers who are in only one piece.
+The command can't tell whether a cast is what the producer meant:
+- It takes any words between two commas for one dancer. So `Anna` for Ana, `Ana Ben`, `Ana. Ben`,
+  `Ana or Ben`, `1. Ana` and `Everyone` are each someone new, and Ana may get two pieces in a row.
+- The same words are always the same dancer. So two pieces that both list `TBD` are kept apart, as
+  are those of `"Lee, Ana"` and `"Lee, Ben"`, and a request may be called impossible for it.
+- A name before the line's colon is part of the title.
+
+So read the titles in the grid, and check the number of dancers against your roster. The list of
+those in only one piece won't show a mistake that was made in two.
