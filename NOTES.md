@@ -6,21 +6,6 @@
   can put Ana in consecutive pieces, or make a request look impossible, and the report gives no hint
   if the mistake is in two pieces. With a roster, any other name could be refused, at the price of
   typing each once more. Or the report could list every dancer's pieces.
-- **Should a title with a comma need quotes too?** Here it doesn't, so if the first colon is left
-  out of `piece Tidal: Ana, understudy: Cleo`, Ana becomes part of the title. Quotes would catch
-  that, but `piece Hello, Goodbye: Ana` would then be refused.
-- **Are the two pieces on either side of the intermission adjacent?** SPEC.md says that the
-  intermission excuses a shared dancer, and is silent on "pieces that cannot be adjacent". Here
-  they aren't adjacent, for any purpose. If two pieces shouldn't meet even across the intermission,
-  the producer has to add a rule, such as keeping one of them from opening or closing a half.
-- **Which request gives way when several can't all be met?** SPEC.md doesn't say. Here the one
-  that's earlier in the file wins, and the report names the requests that stand in the loser's way.
-- **What is a request's cost?** Here it's the share of orders that the request removes. That
-  depends on what else is granted, so the report gives it twice: for the request alone, and on top
-  of the other granted requests. Neither is what withdrawing it would give back, if a request that
-  it blocked would then be granted. That would take a new ruling for each granted request.
-- **May a title have a colon?** SPEC.md gives no format. Here it may, but only in double quotes,
-  since nothing else tells `Study: Water: Ana` from `Tidal: Ana: lead`, where a guess loses Ana.
 
 ## Rules that must always hold
 1. No offered order puts a dancer in consecutive pieces, unless the intermission separates them.
@@ -34,6 +19,10 @@
 9. The counts in a cost are exact.
 
 ## Other rules
+- A title with a comma needs no quotes. One with a colon does.
+- The pieces on either side of the intermission aren't adjacent, for any purpose.
+- When requests can't all be met, the one that's earlier in the file wins.
+- A request's cost is the share of orders that it removes, alone and after the others.
 - A show has one intermission or none. Without one, a sentence about a half is an error.
 - If the casts and rules leave no order, the report says so and stops, and judges no request.
 - A cast may be empty, as for a film. A dancer who's listed twice in one cast counts once.
