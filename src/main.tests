@@ -156,6 +156,13 @@ test "input that can't be used is refused" with scenarios {
   })
 }
 
+test "a name in quotes isn't cut in two at its comma" with scenarios {
+  with_tool(() => {
+    expect run_command("", input: "piece A: \"Smith, Ana\"\npiece B: \"Smith, Cleo\"\n")
+      == refusal("line 1: a name has an unmatched quote: write each name without a comma in it")
+  })
+}
+
 test "the help lists the wordings" with scenarios {
   with_tool(() => { expect run_command("--help").stdout.contains("right before") })
 }
