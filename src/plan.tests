@@ -135,6 +135,30 @@ test "a period or quotes around a cast don't make a dancer someone else" {
   expect parse("piece A: {cast}").concert.pieces[0].cast == Set.of(["ana", "ben"])
 }
 
+// Each of these is one dancer, whom a spreadsheet would put in a cell of her own.
+table Cell   | name: Str {
+  plain      | "Ben"
+  nickname   | "Dev “Bo” Lee"
+  inverted   | "Smith, Ana"
+  tight      | "Smith,Cleo"
+  two_commas | "Ruiz, Esme, Sol"
+  both       | "Cole, Sam \"Kit\""
+}
+
+test "names in quotes are read as one dancer each, or refused if one has a comma" (
+  cells: List<Cell>,
+) {
+  opening = each("\"", "“", "”")
+  closing = each("\"", "“", "”")
+  cast = cells.map(cell => "{opening}{cell.name}{closing}").join(", ")
+  if cells.any(cell => cell.name.has(',')) {
+    expect error_in("piece C: {cast}")
+      == "3: a name has an unmatched quote: write each name without a comma in it"
+  } else {
+    expect parse("piece C: {cast}").dancers.size == Set.of(cells).size
+  }
+}
+
 // Whether two casts, as they're typed, are read as having someone in common.
 fn share_a_dancer(first: Str, second: Str) -> Bool {
   pieces = parse("piece A: {first}\npiece B: {second}").concert.pieces
