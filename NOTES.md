@@ -31,6 +31,8 @@
 - A dancer's name has only letters, accents, digits, spaces, and these marks: a hyphen, an
   apostrophe, a period, an underscore, a middle dot and double quotes. It can't have the word "and"
   or a mark that stands alone. Anything else would probably hide a dancer.
+- A name, as the commas cut it, can't have an odd number of double quotes, straight or curly. So
+  `"Smith, Ana"` and `"Ana, Ben"` are both errors, while `"Ana", "Ben"` and `Ana "Bo" Lee` are read.
 - A dancer is known by the words of her name, whichever marks are between or around them. So
   "Mary-Kate" is "Mary Kate", but "Dan A." isn't "Dana".
 - Jr, Jnr, Sr, Snr, II, III or IV alone is an error, since it's probably the end of "Ben Lee, Jr."

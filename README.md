@@ -27,8 +27,9 @@ This is examples/small.txt. Lines may come in any order, and one that starts wit
     request Jonah: Ember closes the show
 
 A cast is only names, with commas between them, so put a note on a comment line of its own. Every
-comma starts a new dancer, so write `Ben Lee Jr.`, and not `Lee, Ben`. A title that has a colon goes
-in double quotes, as in `piece "Study 2: Water": Ana, Ben`.
+comma starts a new dancer, so write `Ben Lee Jr.`, and not `Lee, Ben`. Quotes don't change that, and
+`"Lee, Ben"` is an error. A title that has a colon goes in double quotes, as in
+`piece "Study 2: Water": Ana, Ben`.
 
 A **rule** always holds. **Requests** are granted from the top, each as long as it leaves an order.
 Either is a piece's title, followed by one of these:
@@ -119,7 +120,7 @@ The command can't tell whether a cast is what the producer meant:
 - It takes any words between two commas for one dancer. So `Anna` for Ana, `Ana Ben`, `Ana. Ben`,
   `Ana or Ben`, `1. Ana` and `Everyone` are each someone new, and Ana may get two pieces in a row.
 - The same words are always the same dancer. So two pieces that both list `TBD` are kept apart, as
-  are those of `"Lee, Ana"` and `"Lee, Ben"`, and a request may be called impossible for it.
+  are those of `Lee, Ana` and `Lee, Ben`, and a request may be called impossible for it.
 - A name before the line's colon is part of the title.
 
 So read the titles in the grid, and check the number of dancers against your roster. The list of

@@ -163,6 +163,35 @@ test "a name in quotes isn't cut in two at its comma" with scenarios {
   })
 }
 
+test "quotes that are matched within a name are read" with scenarios {
+  input = """
+    piece Hello, Goodbye: “Ben”, "Cleo"
+    piece Salt: Ana "Bo" Lee
+    piece Hush: Ana Bo Lee, Dev
+    piece Ember: Ben, Cleo
+    """
+  expected = """
+    4 pieces, 4 dancers and no intermission.
+    In only one piece (check the spelling): Dev
+
+    ORDERS
+    24  in all
+     8  with time for every costume change
+
+    ORDERS WITH EACH PIECE IN EACH SLOT
+    Piece           Slot 1  Slot 2  Slot 3  Slot 4  Total
+    Hello, Goodbye       2       2       2       2      8
+    Salt                 2       2       2       2      8
+    Hush                 2       2       2       2      8
+    Ember                2       2       2       2      8
+    Total                8       8       8       8
+
+    """
+  with_tool(() => {
+    expect run_command("--samples 0", input: input) == CommandResult { stdout: expected }
+  })
+}
+
 test "the help lists the wordings" with scenarios {
   with_tool(() => { expect run_command("--help").stdout.contains("right before") })
 }

@@ -10,9 +10,7 @@ pub fn tidy(text: Str) -> Text { unicode.words(text).join(" ") }
 pub fn key(name: Str) -> Text {
   var visible = ""
   for char in name.chars {
-    if not (unicode.is_default_ignorable(char) or char is '"' | '“' | '”') {
-      visible.push_char(char)
-    }
+    if not (unicode.is_default_ignorable(char) or is_double_quote(char)) { visible.push_char(char) }
   }
 
   unicode.split_where(caseless(tidy(visible)), char => is_apostrophe(char)).join("'")
@@ -22,6 +20,8 @@ pub fn key(name: Str) -> Text {
 fn caseless(text: Str) -> Text {
   unicode.name_key(unicode.upper(text)).replace("i\u{307}", "i")
 }
+
+fn is_double_quote(char: Char) -> Bool { char is '"' | '“' | '”' }
 
 // Unicode counts most of these as letters, such as the Hawaiian ʻokina.
 fn is_apostrophe(char: Char) -> Bool {
@@ -47,6 +47,11 @@ pub fn is_one_name(name: Str) -> Bool {
 // Taking the end of "Ben Lee, Jr." for a dancer would keep every junior's pieces apart.
 pub fn is_generation(name: Str) -> Bool {
   dancer_key(name) is "jr" | "jnr" | "sr" | "snr" | "ii" | "iii" | "iv"
+}
+
+// Taking each half of "Smith, Ana" for a dancer would keep every Smith's pieces apart.
+pub fn has_unmatched_quote(name: Str) -> Bool {
+  name.char_list().count(char => is_double_quote(char)) % 2 == 1
 }
 
 fn is_part_of_a_name(word: Str) -> Bool {

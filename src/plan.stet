@@ -111,6 +111,10 @@ fn cut_title(text: Str) -> (Str, Str?) {
 
 // Returns the dancer's key.
 fn Draft.add_dancer(edit self, typed: Str) -> Text {
+  if names.has_unmatched_quote(typed) {
+    refuse("a name has an unmatched quote: write each name without a comma in it")
+  }
+
   name = names.tidy(typed)
   key = names.dancer_key(name)
   if key.is_empty() { refuse("a dancer's name is missing") }

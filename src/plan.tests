@@ -130,9 +130,15 @@ test "any kind of space may pad a line" {
   expect parse(padded) == parse(every_kind_of_line)
 }
 
-test "a period or quotes around a cast don't make a dancer someone else" {
-  cast = each("Ana, Ben.", `"Ana, Ben"`, "“Ana”, “Ben”")
+test "a period or quotes around a name don't make a dancer someone else" {
+  cast = each("Ana, Ben.", `"Ana", "Ben"`, "“Ana”, “Ben”")
   expect parse("piece A: {cast}").concert.pieces[0].cast == Set.of(["ana", "ben"])
+}
+
+test "a name with an odd number of double quotes is refused" {
+  cast = each(`"Ana, Ben"`, "“Ana, Ben”", `Ana, Ben"`, `"Ana "Bo" Lee`, `Ana, "`)
+  expect error_in("piece C: {cast}")
+    == "3: a name has an unmatched quote: write each name without a comma in it"
 }
 
 // Each of these is one dancer, whom a spreadsheet would put in a cell of her own.
