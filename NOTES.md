@@ -25,6 +25,9 @@
 - A request's cost is the share of orders that it removes, alone and after the others.
 - A show has one intermission or none. Without one, a sentence about a half is an error.
 - If the casts and rules leave no order, the report says so and stops, and judges no request.
+- The roster is optional. It's all the `roster:` lines together, wherever they are, and each needs
+  a name. Its names are read, refused and matched as a cast's are.
+- A dancer who's on the roster twice is an error, which gives the line and spelling of the second.
 - A cast may be empty, as for a film. A dancer who's listed twice in one cast counts once.
 - Names and titles also match across invisible characters, double quotes and any shape of
   apostrophe, and names across full-width letters. Accents count, but the dot on an i doesn't.

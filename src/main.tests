@@ -192,6 +192,20 @@ test "quotes that are matched within a name are read" with scenarios {
   })
 }
 
+test "a roster with a dancer twice, or a line with none, is refused" with scenarios {
+  twice = """
+    roster: Mary-Kate, Ben
+    roster: Chloe, mary kate
+    piece Tidal: Mary-Kate
+    piece Ember: Ben, Chloe
+    """
+  with_tool(() => {
+    expect run_command("", input: twice) == refusal("line 2: \"mary kate\" is on the roster twice")
+    expect run_command("", input: "piece Tidal: Ana\nroster: Ana\nroster:\n")
+      == refusal("line 3: expected \"roster: DANCER, DANCER\"")
+  })
+}
+
 test "the help lists the wordings" with scenarios {
   with_tool(() => { expect run_command("--help").stdout.contains("right before") })
 }

@@ -1,5 +1,6 @@
 // Reads the producer's file. Its lines may come in any order, and look like this:
 //
+//     roster: Ana, Ben, Chloe
 //     piece Tidal: Ana, Ben
 //     intermission after 4
 //     rule: Tidal is not next to Ember
@@ -14,7 +15,8 @@ pub data Request { choreographer: Text, sentence: Text, condition: Condition }
 pub data Plan {
   concert: Concert,
   requests: List<Request>,
-  dancers: Map<Text, Text>,  // Each dancer's key, and the name as it was first spelled.
+  dancers: Map<Text, Text>,  // The key of each dancer in a piece, and her name as first spelled.
+  roster: Map<Text, Text>,   // The same for the roster. It's empty only if the file has none.
 }
 
 pub fn Plan.wishes(self) -> List<Condition> { @requests.map(request => request.condition) }
@@ -31,9 +33,12 @@ pub Error is Shown {
 type Draft {
   pieces: List<Piece> = [],
   dancers: Map<Text, Text> = Map(),
+  roster: Map<Text, Text> = Map(),
   intermission: Intermission? = none,
   sentences: List<Sentence> = [],
 }
+
+type Name { key: Text, typed: Text }
 
 type Intermission { line_number: Int, after: Int }
 
@@ -64,11 +69,22 @@ fn Draft.add_line(edit self, line_number: Int, typed: Str) {
   if line.is_empty() or line.starts_with("#") { return }
   (keyword, rest) = unicode.split_prefix_where(line, char => unicode.is_letter(char))
   match keyword.lower_ascii() {
-    "piece" => @add_piece(rest)  // It isn't tidied, since a tab in a cast matters.
+    "roster" => @add_to_roster(rest)  // These two aren't tidied, since a tab among names matters.
+    "piece" => @add_piece(rest)
     "intermission" => @set_intermission(line_number, names.tidy(rest))
     "rule" => @add_rule(line_number, names.tidy(rest))
     "request" => @add_request(line_number, names.tidy(rest))
-    else => refuse("a line has to start with piece, intermission, rule, request or #")
+    else => refuse("a line has to start with roster, piece, intermission, rule, request or #")
+  }
+}
+
+fn Draft.add_to_roster(edit self, text: Str) {
+  listed = read_names(unicode.trim(text).strip_prefix(":") else "")
+  if listed.is_empty() { refuse("expected \"roster: DANCER, DANCER\"") }
+  for name in listed {
+    // Two students of one name would be taken for one.
+    if @roster.has(name.key) { refuse("\"{name.typed}\" is on the roster twice") }
+    @roster[name.key] = names.tidy(name.typed)
   }
 }
 
@@ -91,8 +107,9 @@ fn Draft.add_piece(edit self, text: Str) {
 
   if @pieces.size == max_pieces { refuse("a concert can have at most {max_pieces} pieces") }
   var piece = Piece { title, cast: Set() }
-  if not unicode.trim(cast).is_empty() {
-    for name in cast.split(',') { piece.cast.add(@add_dancer(unicode.trim(name))) }
+  for name in read_names(cast) {
+    piece.cast.add(name.key)
+    _ = @dancers.get_or_insert(name.key, names.tidy(name.typed))
   }
 
   @pieces.push(piece)
@@ -109,8 +126,13 @@ fn cut_title(text: Str) -> (Str, Str?) {
   text.cut(':')
 }
 
-// Returns the dancer's key.
-fn Draft.add_dancer(edit self, typed: Str) -> Text {
+// Reads a cast, or a line of the roster.
+fn read_names(text: Str) -> List<Name> {
+  if unicode.trim(text).is_empty() { return [] }
+  text.split(',').map(typed => read_name(unicode.trim(typed)))
+}
+
+fn read_name(typed: Str) -> Name {
   if names.has_unmatched_quote(typed) {
     refuse("a name has an unmatched quote: write each name without a comma in it")
   }
@@ -126,8 +148,7 @@ fn Draft.add_dancer(edit self, typed: Str) -> Text {
     refuse("\"{name}\" looks like the end of a name: take out the comma before it")
   }
 
-  _ = @dancers.get_or_insert(key, name)
-  key
+  Name { key, typed }
 }
 
 fn Draft.set_intermission(edit self, line_number: Int, text: Str) {
@@ -189,7 +210,7 @@ fn Draft.finish(self) -> Plan {
     }
   }
 
-  Plan { concert, requests, dancers: @dancers }
+  Plan { concert, requests, dancers: @dancers, roster: @roster }
 }
 
 // Without a choreographer, "request Reprise: Tidal closes the show" would be about Tidal.

@@ -3,10 +3,12 @@ const every_kind_of_line = """
   Request Maya Okafor: Ember opens the second half
   rule: Study #2: Water is not next to Ember
 
+  roster: Cleo, ANA  RUIZ
   piece "Study #2: Water": Ana  Ruiz, Ben
   piece Ember: ana ruiz , Cleo, Cleo
   PIECE Film:
   intermission after 1
+  Roster : Dev, Ben
   """
 
 test "every kind of line is read" {
@@ -29,6 +31,12 @@ test "every kind of line is read" {
       },
     ],
     dancers: Map.of_pairs([("ana ruiz", "Ana Ruiz"), ("ben", "Ben"), ("cleo", "Cleo")]),
+    roster: Map.of_pairs([
+      ("cleo", "Cleo"),
+      ("ana ruiz", "ANA RUIZ"),
+      ("dev", "Dev"),
+      ("ben", "Ben"),
+    ]),
   }
 }
 
@@ -43,7 +51,7 @@ fn error_in(lines: Str) -> Text {
 
 test "a line that isn't understood is refused, with its number" {
   expect error_in("Cleo, Dev")
-    == "3: a line has to start with piece, intermission, rule, request or #"
+    == "3: a line has to start with roster, piece, intermission, rule, request or #"
   expect error_in(each("piece C", "piece: Cleo")) == "3: expected \"piece TITLE: DANCER, DANCER\""
   expect error_in("\npiece a: Cleo") == "4: there's already a piece called \"a\""
   expect error_in("rule A opens the show") == "3: expected \"rule: SENTENCE\""
@@ -275,6 +283,25 @@ test "whatever mark follows a dancer, she's in the cast or the line is refused" 
   }
 }
 
+test "a roster's line needs a colon and a name" {
+  line = each("roster:", "roster: \u{a0}\t", "roster", "roster Ana, Ben", "roster 2: Ana, Ben")
+  expect error_in("roster: Cleo\n{line}") == "4: expected \"roster: DANCER, DANCER\""
+}
+
+test "a name is refused on the roster just as it is in a cast" {
+  name = each("", "Cleo and Dev", "Cleo (lead)", "Cleo\tDev", "Jr.", `"Smith, Cleo"`, "Cleo\u{7}")
+  refusal = error_in("piece C: Ana, Ben, {name}")
+  expect refusal.starts_with("3: ") and error_in("roster: Ana, Ben, {name}") == refusal
+}
+
+test "a dancer can't be on the roster twice, however she's spelled" {
+  again = each("Mary-Kate", "mary kate", "“Mary  Kate”", "Ｍary-Kate.")
+  expect error_in("roster: Mary-Kate, Ben\nroster: Ana, {again}")
+    == "4: \"{again}\" is on the roster twice"
+  expect error_in("roster: Ana, Mary-Kate, {again}, Ben, Ana")
+    == "3: \"{again}\" is on the roster twice"
+}
+
 test "a second colon can't turn a dancer into part of the title" {
   title = each("Tidal", `"Tidal"`, `"Tidal: Part 1"`)
   cast = each(
@@ -351,9 +378,12 @@ test "a damaged file is read in full or refused, without a panic" (
   text = concat([bytes[..start], added, bytes[end..]]).utf8_lossy()
   read = parse(text) catch _ { return }
 
-  // Each line that isn't blank or a comment has added one thing to the plan.
+  // Each name on a roster's line, and each other line that isn't blank or a comment, has added one
+  // thing to the plan.
   lines = text.lines().map(line => unicode.trim(line))
+  rosters = lines.filter(line => line.lower_ascii().starts_with("roster"))
   show = read.concert
-  expect lines.count(line => not line.is_empty() and not line.starts_with("#"))
+  expect rosters.sum(line => line.count(",") + 1) == read.roster.size
+  expect lines.count(line => not line.is_empty() and not line.starts_with("#")) - rosters.size
     == show.pieces.size + show.rules.size + read.requests.size + Int(show.intermission is not none)
 }
