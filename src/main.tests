@@ -206,6 +206,27 @@ test "a roster with a dancer twice, or a line with none, is refused" with scenar
   })
 }
 
+test "with a roster, a misspelled or made-up dancer is refused" with scenarios {
+  misspelled = """
+    roster: Ana, Ben, Chloe
+    piece Tidal: Ana, Ben
+    piece Ember: Anna, Chloe
+    piece Salt: Ana
+    piece Meridian: Anna
+    """
+  made_up = """
+    piece Tidal: Ana
+    piece Finale: Everyone
+    piece Ember: Ana Ben
+    piece Salt: Ben
+    roster: Ana, Ben
+    """
+  with_tool(() => {
+    expect run_command("", input: misspelled) == refusal("line 3: \"Anna\" isn't on the roster")
+    expect run_command("", input: made_up) == refusal("line 2: \"Everyone\" isn't on the roster")
+  })
+}
+
 test "the help lists the wordings" with scenarios {
   with_tool(() => { expect run_command("--help").stdout.contains("right before") })
 }
