@@ -21,6 +21,12 @@ pub data Plan {
 
 pub fn Plan.wishes(self) -> List<Condition> { @requests.map(request => request.condition) }
 
+pub spec fn keeps_to_roster(pieces: [Piece], roster: Map<Text, Text>) -> Bool {
+  roster.is_empty() or every piece in pieces {
+    every dancer in piece.cast { roster.has(dancer) }
+  }
+}
+
 pub data Error { line_number: Int?, message: Text }
 
 pub Error is Shown {

@@ -41,8 +41,10 @@ test "every kind of line is read" {
 }
 
 // Returns the error for some lines that follow two good ones.
-fn error_in(lines: Str) -> Text {
-  _ = parse("piece A: Ana\npiece B: Ben\n{lines}") catch e {
+fn error_in(lines: Str) -> Text { error_in_file("piece A: Ana\npiece B: Ben\n{lines}") }
+
+fn error_in_file(text: Str) -> Text {
+  _ = parse(text) catch e {
     return "{e.line_number else panic("the error has no line")}: {e.message}"
   }
 
@@ -300,6 +302,43 @@ test "a dancer can't be on the roster twice, however she's spelled" {
     == "4: \"{again}\" is on the roster twice"
   expect error_in("roster: Ana, Mary-Kate, {again}, Ben, Ana")
     == "3: \"{again}\" is on the roster twice"
+}
+
+table Entry | typed: Str | person: Str {
+  ana       | "Ana"      | "Ana"
+  shouted   | "ANA."     | "Ana"
+  ben       | "Ben"      | "Ben"
+  anna      | "Anna"     | "Anna"
+  quoted    | "“anna”"   | "Anna"
+  joined    | "Ana  Ben" | "Ana Ben"
+  tbd       | "TBD"      | "TBD"
+}
+
+type Cast = List<Entry> where it.size <= 3
+type Casts = List<Cast> where 1 <= it.size <= 4
+
+test "a file with a roster is read just when all its dancers are on it, or the first is named" (
+  casts: Casts,
+  left_off: Cast,
+  places: [u8; 5],
+) {
+  var lines: List<(Text, Cast)> = List.filled_by(casts.size, at => ("piece P{at}:", casts[at]))
+  for at, person in ["Ana", "Ben", "Anna", "Ana Ben", "TBD"] {
+    is_left_off = left_off.any(entry => entry.person == person)
+    line = if is_left_off { "# roster: {person}" } else { "roster: {person}" }
+    lines.insert(Int(places[at]) % (lines.size + 1), (line, []))
+  }
+
+  text =
+    lines.map(((start, cast)) => "{start} {cast.map(entry => entry.typed).join(", ")}").join("\n")
+  for index, (_, cast) in lines {
+    stranger =
+      cast.first_where(entry => left_off.any(other => other.person == entry.person)) else continue
+    expect error_in_file(text) == "{index + 1}: \"{stranger.typed}\" isn't on the roster"
+    return
+  }
+
+  expect error_in_file(text) == "no error"
 }
 
 test "a second colon can't turn a dancer into part of the title" {

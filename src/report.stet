@@ -6,11 +6,14 @@ import ./costs
 import ./layout { Column, paragraph }
 import ./meaning { is_square, leaves_time_to_change, meets, order_count, works }
 import ./orders { Orders }
-import ./plan { Plan }
+import ./plan { Plan, keeps_to_roster }
 import ./programs { Sampling }
 import ./requests { cell_with, orders_with }
 
 pub fn write(plan: Plan, sampling: Sampling, add: fn([u8]) fails io.Error) {
+  // With a roster, there's a report only if every name in every cast is on it.
+  proved require keeps_to_roster(plan.concert.pieces, plan.roster)
+
   // No offered order puts a dancer in consecutive pieces unless the intermission separates them.
   claim before programs.listing(_, order) { leaves_time_to_change(plan.concert, order) }
 
