@@ -1,11 +1,7 @@
 # Notes
 
 ## Open questions
-- **Should the file list the company's dancers?** SPEC.md only has the producer enter casts. So here
-  "Ana Ben", "Ana or Ben", "Everyone" and "TBD" each count as a dancer, and "Lee, Ana" as two. That
-  can put Ana in consecutive pieces, or make a request look impossible, and the report gives no hint
-  if the mistake is in two pieces. With a roster, any other name could be refused, at the price of
-  typing each once more. Or the report could list every dancer's pieces.
+None.
 
 ## Rules that must always hold
 1. No offered order puts a dancer in consecutive pieces, unless the intermission separates them.
@@ -17,6 +13,8 @@
 7. A request is granted whenever it leaves an order together with the earlier granted ones.
 8. A refusal names only granted requests that block it together, and none that needn't be named.
 9. The counts in a cost are exact.
+10. With a roster, there's a report only if every name in every cast is on it.
+11. A roster that's accepted changes no count, verdict, grid or sample.
 
 ## Other rules
 - A title with a comma needs no quotes. One with a colon does.
@@ -28,6 +26,8 @@
 - The roster is optional. It's all the `roster:` lines together, wherever they are, and each needs
   a name. Its names are read, refused and matched as a cast's are.
 - A dancer who's on the roster twice is an error, which gives the line and spelling of the second.
+- Of the names in casts that aren't on the roster, the error gives the first in the file, as it's
+  typed, with its piece's line.
 - A cast may be empty, as for a film. A dancer who's listed twice in one cast counts once.
 - Names and titles also match across invisible characters, double quotes and any shape of
   apostrophe, and names across full-width letters. Accents count, but the dot on an i doesn't.

@@ -35,16 +35,22 @@ pub Error is Shown {
   }
 }
 
-// What the lines say. Sentences and the intermission can't be checked until every piece is known.
+// What the lines say. Casts, sentences and the intermission can't be checked until all are read.
 type Draft {
   pieces: List<Piece> = [],
-  dancers: Map<Text, Text> = Map(),
+  dancers: Map<Text, Mention> = Map(),  // In the order of the file.
   roster: Map<Text, Text> = Map(),
   intermission: Intermission? = none,
   sentences: List<Sentence> = [],
 }
+  claim every piece in @pieces {
+    every dancer in piece.cast { @dancers.has(dancer) }
+  }
 
 type Name { key: Text, typed: Text }
+
+// Where a cast first names a dancer.
+type Mention { line_number: Int, typed: Text }
 
 type Intermission { line_number: Int, after: Int }
 
@@ -54,6 +60,8 @@ type Sentence { line_number: Int, choreographer: Text?, text: Text }
 type BadLine { message: Text }
 
 pub fn parse(text: Str) -> Plan {
+  claim if succeeds { keeps_to_roster(result.concert.pieces, result.roster) }
+
   var draft = Draft {}
   for index, line in text.lines() {
     line_number = index + 1
@@ -76,7 +84,7 @@ fn Draft.add_line(edit self, line_number: Int, typed: Str) {
   (keyword, rest) = unicode.split_prefix_where(line, char => unicode.is_letter(char))
   match keyword.lower_ascii() {
     "roster" => @add_to_roster(rest)  // These two aren't tidied, since a tab among names matters.
-    "piece" => @add_piece(rest)
+    "piece" => @add_piece(line_number, rest)
     "intermission" => @set_intermission(line_number, names.tidy(rest))
     "rule" => @add_rule(line_number, names.tidy(rest))
     "request" => @add_request(line_number, names.tidy(rest))
@@ -94,7 +102,7 @@ fn Draft.add_to_roster(edit self, text: Str) {
   }
 }
 
-fn Draft.add_piece(edit self, text: Str) {
+fn Draft.add_piece(edit self, line_number: Int, text: Str) {
   (typed_title, after) = cut_title(unicode.trim(text))
   title = names.tidy(typed_title)
   key = names.key(title)
@@ -115,7 +123,7 @@ fn Draft.add_piece(edit self, text: Str) {
   var piece = Piece { title, cast: Set() }
   for name in read_names(cast) {
     piece.cast.add(name.key)
-    _ = @dancers.get_or_insert(name.key, names.tidy(name.typed))
+    _ = @dancers.get_or_insert(name.key, Mention { line_number, typed: name.typed })
   }
 
   @pieces.push(piece)
@@ -183,6 +191,8 @@ fn Draft.add_request(edit self, line_number: Int, text: Str) {
 }
 
 fn Draft.finish(self) -> Plan {
+  claim if succeeds { keeps_to_roster(result.concert.pieces, result.roster) }
+
   if @pieces.is_empty() {
     fail Error { line_number: none, message: "there are no pieces" }
   }
@@ -194,6 +204,7 @@ fn Draft.finish(self) -> Plan {
     }
   }
 
+  @check_roster()
   var concert = Concert { pieces: @pieces, intermission: @intermission?.after, rules: [] }
   var requests = List<Request>()
   for sentence in @sentences {
@@ -216,7 +227,22 @@ fn Draft.finish(self) -> Plan {
     }
   }
 
-  Plan { concert, requests, dancers: @dancers, roster: @roster }
+  dancers = Map.of_pairs(@dancers.map((key, mention) => (key, names.tidy(mention.typed))))
+  Plan { concert, requests, dancers, roster: @roster }
+}
+
+fn Draft.check_roster(self) {
+  claim if succeeds { keeps_to_roster(@pieces, @roster) }
+
+  if @roster.is_empty() { return }
+  for key, mention in @dancers {
+    if not @roster.has(key) {
+      fail Error {
+        line_number: mention.line_number,
+        message: "\"{mention.typed}\" isn't on the roster",
+      }
+    }
+  }
 }
 
 // Without a choreographer, "request Reprise: Tidal closes the show" would be about Tidal.
