@@ -28,6 +28,8 @@ None.
 - A dancer who's on the roster twice is an error, which gives the line and spelling of the second.
 - Of the names in casts that aren't on the roster, the error gives the first in the file, as it's
   typed, with its piece's line.
+- With a roster, the report lists those on it who are in no piece, as it spells them, in place of
+  those in only one. Its first line counts only the dancers who are in a piece.
 - A cast may be empty, as for a film. A dancer who's listed twice in one cast counts once.
 - Names and titles also match across invisible characters, double quotes and any shape of
   apostrophe, and names across full-width letters. Accents count, but the dot on an i doesn't.

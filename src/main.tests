@@ -227,6 +227,94 @@ test "with a roster, a misspelled or made-up dancer is refused" with scenarios {
   })
 }
 
+test "with a roster, the report lists those in no piece, and doesn't count them" with scenarios {
+  input = """
+    Roster: Esme, ANA, Mary Kate
+    piece Tidal: Ana, Mary-Kate
+    piece Ember: ana, Ben
+    piece Salt: Chloe
+    piece Film:
+    intermission after 3
+    roster: Chloe, Dev, Ben
+    rule: Film closes the show
+    request Maya: Tidal opens the show
+    """
+  expected = """
+    4 pieces, 4 dancers and an intermission after slot 3.
+    On the roster but in no piece: Dev, Esme
+
+    ORDERS
+    24  in all
+    16  with time for every costume change
+     2  and with 1 rule
+     1  and with 1 of 1 request granted
+
+    REQUESTS (the cost is the share of orders that a request removes)
+    1. Maya: Tidal opens the show
+       Granted.
+       Alone:            costs  50.0%, leaving 1 of 2 orders
+
+    ORDERS WITH EACH PIECE IN EACH SLOT
+    Piece  Slot 1  Slot 2  Slot 3  Slot 4  Total
+    Tidal       1       0       0       0      1
+    Ember       0       0       1       0      1
+    Salt        0       1       0       0      1
+    Film        0       0       0       1      1
+    Total       1       1       1       1
+
+    SAMPLE PROGRAMS (1 of 1)
+    Program 1
+       1. Tidal
+       2. Salt
+       3. Ember
+          -- intermission --
+       4. Film
+
+    """
+  with_tool(() => {
+    expect run_command("", input: input) == CommandResult { stdout: expected }
+  })
+}
+
+test "with everyone on the roster in a piece, the report lists nobody" with scenarios {
+  input = """
+    roster: Ana, Ben, Chloe
+    piece Tidal: Ana, Ben
+    piece Ember: Ana
+    piece Salt: Chloe
+    """
+  expected = """
+    3 pieces, 3 dancers and no intermission.
+
+    ORDERS
+    6  in all
+    2  with time for every costume change
+
+    ORDERS WITH EACH PIECE IN EACH SLOT
+    Piece  Slot 1  Slot 2  Slot 3  Total
+    Tidal       1       0       1      2
+    Ember       1       0       1      2
+    Salt        0       2       0      2
+    Total       2       2       2
+
+    """
+  with_tool(() => {
+    expect run_command("--samples 0", input: input) == CommandResult { stdout: expected }
+  })
+}
+
+test "those in no piece are spelled, sorted and wrapped as those in only one are" with scenarios {
+  company =
+    List.filled_by(40, at => "{["Zoë  O’Neil", "ana", "“Bo”"][at % 3]} {40 - at}").join(", ")
+  with_tool(() => {
+    uncast = run_command("", input: "roster: {company}\npiece Film:").stdout.cut_text("\n\n").0
+    once = run_command("", input: "piece Finale: {company}").stdout.cut_text("\n\n").0
+    expect uncast.lines().all(line => line.char_count() <= 100)
+    expect (uncast.cut(':').1 else "").words().list() == (once.cut(':').1 else "").words().list()
+    expect uncast.contains("in no piece: Zoë O’Neil 1, Zoë O’Neil 10, ")
+  })
+}
+
 test "the help lists the wordings" with scenarios {
   with_tool(() => { expect run_command("--help").stdout.contains("right before") })
 }
@@ -235,7 +323,8 @@ test "the help lists the wordings" with scenarios {
 // returns that report. The tests above cover the spacing.
 fn check_made_up_show(seed: Int) -> Text {
   var rng = random.new(seed)
-  show = Show.random(edit rng)
+  var show = Show.random(edit rng)
+  if rng.below(2) == 0 { show.add_roster(edit rng) }
   expected = show.expected()
   asked = [0, 3, 720][rng.below(3)]
   run = run_command("--samples {asked} --seed {rng.below(100)}", input: show.typed(edit rng))
@@ -266,6 +355,20 @@ test "from the file to the samples, a report is the model's" (seed: Int) with sc
   with_tool(() => { _ = check_made_up_show(seed) })
 }
 
+test "a roster changes only the list of names under the first line" (seed: Int) with scenarios {
+  var rng = random.new(seed)
+  var show = Show.random(edit rng)
+  plain = show.typed(edit rng)
+  show.add_roster(edit rng)
+  inputs = [plain, show.typed(edit rng)]
+  with_tool(() => {
+    runs = inputs.map(input => run_command("--samples 5 --seed {seed}", input: input))
+    expect runs.all(run => run.exit_code == 0)
+    expect runs[0].stdout.cut('\n').0 == runs[1].stdout.cut('\n').0
+    expect runs[0].stdout.cut_text("\n\n").1 == runs[1].stdout.cut_text("\n\n").1
+  })
+}
+
 test "the made-up shows reach every kind of verdict and cost" with scenarios {
   set_time_limit(120s)
   with_tool(() => {
@@ -278,6 +381,8 @@ test "the made-up shows reach every kind of verdict and cost" with scenarios {
       "taken together",
       "After the others",
       "costs 0%",
+      "In only one piece",
+      "On the roster but in no piece",
     ] {
       expect reports.any(report => report.contains(words))
     }

@@ -28,6 +28,7 @@ type Wording =
 pub type Show {
   casts: Map<Text, List<Text>>,
   intermission: Int?,
+  roster: List<Text>? = none,
   rules: List<Sentence> = [],
   requests: List<Sentence> = [],
 }
@@ -47,6 +48,16 @@ pub fn Show.random(edit rng: random.Rng) -> Show {
 
   show
 }
+
+// The roster has everyone who's in a piece, and some who aren't, in any order.
+pub fn Show.add_roster(edit self, edit rng: random.Rng) {
+  extras = List.filled_by(1 + rng.below(3), _ => pick(edit rng, dancers))
+  var roster = dancers.filter(dancer => @is_cast(dancer) or extras.has(dancer))
+  rng.shuffle(edit roster)
+  @roster = roster
+}
+
+fn Show.is_cast(self, dancer: Text) -> Bool { @casts.any((_, cast) => cast.has(dancer)) }
 
 fn pick<T: Copy>(edit rng: random.Rng, choices: [T]) -> T { choices[rng.below(choices.size)] }
 
@@ -97,6 +108,12 @@ pub fn Show.typed(self, edit rng: random.Rng) -> Text {
   ]
 
   if @intermission is some(after) { kinds.push(["intermission after {after}"]) }
+  if @roster is some(roster) {
+    // The report shows someone who's in no piece as the roster spells her.
+    names = roster.map(name => if @is_cast(name) { respelled(edit rng, name) } else { name })
+    kinds.push(names.chunks(1 + rng.below(4)).map(line => "roster: {line.join(", ")}"))
+  }
+
   var lines = List<Text>()
   while kinds.any(kind => not kind.is_empty()) {
     edit kind = kinds[rng.below(kinds.size)]
@@ -211,13 +228,18 @@ fn Show.summary(self) -> Text {
   pieces_of = dancers.map(dancer => (dancer, @casts.count((_, cast) => cast.has(dancer))))
   company = pieces_of.count(((_, pieces)) => pieces > 0)
   once = pieces_of.filter(((_, pieces)) => pieces == 1).map(((dancer, _)) => dancer)
+  (heading, listed) = if @roster is some(roster) {
+    (
+      "On the roster but in no piece",
+      dancers.filter(name => roster.has(name) and not @is_cast(name)),
+    )
+  } else {
+    ("In only one piece (check the spelling)", once)
+  }
+
   rest = @intermission.map(after => "an intermission after slot {after}") else "no intermission"
   "{@casts.size.with_noun("piece")}, {company.with_noun("dancer")} and {rest}.\n"
-    + if once.is_empty() {
-      ""
-    } else {
-      "In only one piece (check the spelling): {once.join(", ")}\n"
-    }
+    + if listed.is_empty() { "" } else { "{heading}: {listed.join(", ")}\n" }
 }
 
 // `met` has a row for each order that works, which says whether it meets each request.

@@ -119,7 +119,6 @@ pub fn write(plan: Plan, sampling: Sampling, add: fn([u8]) fails io.Error) {
   programs.write(concert, counted, sampling, add)
 }
 
-// A misspelled dancer counts as someone else, so this shows the names that appear only once.
 fn summary(plan: Plan) -> Text {
   pieces = plan.concert.pieces
   pause = if plan.concert.intermission is some(after) {
@@ -128,14 +127,24 @@ fn summary(plan: Plan) -> Text {
     "no intermission"
   }
 
-  var text =
-    "{pieces.size.with_noun("piece")}, {plan.dancers.size.with_noun("dancer")} and {pause}.\n"
-  once = plan.dancers.filter((key, _) => pieces.count(piece => piece.cast.has(key)) == 1)
-  if not once.is_empty() {
-    text += paragraph("In only one piece (check the spelling): {once.values().sorted().join(", ")}")
-  }
+  "{pieces.size.with_noun("piece")}, {plan.dancers.size.with_noun("dancer")} and {pause}.\n"
+    + names_to_check(plan)
+}
 
-  text
+// Without a roster, a misspelled dancer counts as someone else, who's often in only one piece.
+fn names_to_check(plan: Plan) -> Text {
+  if plan.roster.is_empty() {
+    pieces = plan.concert.pieces
+    once = plan.dancers.filter((key, _) => pieces.count(piece => piece.cast.has(key)) == 1)
+    name_list("In only one piece (check the spelling)", once.values())
+  } else {
+    uncast = plan.roster.filter((key, _) => not plan.dancers.has(key))
+    name_list("On the roster but in no piece", uncast.values())
+  }
+}
+
+fn name_list(heading: Str, names: [Text]) -> Text {
+  if names.is_empty() { "" } else { paragraph("{heading}: {names.sorted().join(", ")}") }
 }
 
 fn counts_before_requests(concert: Concert, possible: Int) -> List<(Int, Text)> {
