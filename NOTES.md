@@ -1,7 +1,9 @@
 # Notes
 
 ## Open questions
-None.
+- **Should a name in single quotes be refused when a comma cuts it?** Only double quotes are
+  counted, since an apostrophe may start or end a real name. So without a roster, `'Smith, Ana'` and
+  `'Smith, Cleo'` still share a dancer called Smith. With one, they're refused unless Smith is on it.
 
 ## Rules that must always hold
 1. No offered order puts a dancer in consecutive pieces, unless the intermission separates them.

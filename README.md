@@ -41,8 +41,21 @@ Either is a piece's title, followed by one of these:
 | `is`, `is not` | `before`, `after`, `right before`, `right after` or `next to`, and another title |
 
 The pieces on either side of the intermission aren't next to each other. Case and extra spaces don't
-matter, nor do the marks between the words of a dancer's name. Spelling does, so the report lists
-the dancers who are in only one piece for you to check.
+matter, nor do the marks between the words of a dancer's name. Spelling does.
+
+### The roster
+**Give the file a roster,** as examples/spring.txt does. It's optional, but without one a misspelled
+dancer counts as someone new, and may get two pieces in a row.
+
+    roster: Ana, Ben, Chloe
+    roster: Dev, Esme
+
+There may be several such lines, anywhere in the file, and their names are written as a cast's are.
+Any other name in a cast is then an error, such as `line 3: "Anna" isn't on the roster`. So is a
+name that's on the roster twice: tell two students of one name apart, as `Ana B.` and `Ana R.`
+
+With a roster, the report lists those on it who are in no piece. Without one, it lists the dancers
+who are in only one piece, for you to check their spelling.
 
 ## The report
 This is the middle of the report on small.txt:
@@ -85,6 +98,7 @@ by SIGPIPE, which a shell shows as 141.
 ## What's proved, and what's tested
 These are proved for every concert, once its file has been read. src/meaning.stet defines an order
 that works, and counts them by trying every lineup. src/requests.stet does the same for requests.
+- With a roster, there's a report only if every dancer in every cast is on it.
 - No sample order puts a dancer in consecutive pieces unless the intermission separates them. Each
   has every piece once, and keeps every rule and every granted request. There are as many samples
   as were asked for, or as there are orders if that's fewer.
@@ -101,9 +115,11 @@ that works, and counts them by trying every lineup. src/requests.stet does the s
   "alone" and "after the others", are exact.
 - A cost is rounded to the nearest tenth of a percent, but to 0% or 100% only when that's exact.
 
-The proofs start from the pieces, casts and conditions that were read, and stop where the numbers,
-verdicts and orders are handed over to be worded. These are only tested:
+The proofs start from the roster, pieces, casts and conditions that were read, and stop where the
+numbers, verdicts and orders are handed over to be worded. These are only tested:
 - Reading the file, which includes matching up dancers' names, and that no line is ignored.
+- That a roster which has every dancer is accepted, and changes no count, verdict, grid or sample.
+  Also which name is reported when some aren't on it.
 - Wording the report: writing out each number, verdict and title, and putting it in its place. Also
   its opening summary, and the count "in all".
 - Which requests a refusal names, when several sets of them would do.
@@ -116,12 +132,22 @@ costs "after the others" at sixteen pieces.
 
 That no count overflows is checked at run time.
 
-The command can't tell whether a cast is what the producer meant:
+## What goes unnoticed
+The command can't tell whether a cast is what the producer meant. **Without a roster:**
 - It takes any words between two commas for one dancer. So `Anna` for Ana, `Ana Ben`, `Ana. Ben`,
   `Ana or Ben`, `1. Ana` and `Everyone` are each someone new, and Ana may get two pieces in a row.
+  The list of those in only one piece won't show a mistake that was made in two.
 - The same words are always the same dancer. So two pieces that both list `TBD` are kept apart, as
-  are those of `Lee, Ana` and `Lee, Ben`, and a request may be called impossible for it.
-- A name before the line's colon is part of the title.
+  are those of two students called Ana, or of `Lee, Ana` and `Lee, Ben`, bare or in single quotes.
+  A request may be called impossible for it.
 
-So read the titles in the grid, and check the number of dancers against your roster. The list of
-those in only one piece won't show a mistake that was made in two.
+**Even with a roster:**
+- A dancer who's left out of a cast, or is given the name of someone else on the roster, may get two
+  pieces in a row. She's only listed if that leaves her in no piece.
+- The roster is taken at its word. One student who's on it as both `Ana` and `Ana Ruiz` is two
+  dancers, and so is `Lee, Ana`. `TBD` or `Everyone` on it is one dancer, and so are two students of
+  one name if it lists that name once.
+- A name before the line's colon is part of the title, as Ana is in
+  `piece Tidal Ana, understudy: Cleo`.
+
+So read the titles in the grid, and check the number of dancers and the list under it.

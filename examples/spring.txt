@@ -1,4 +1,7 @@
 # A full-size concert. A line that starts with # is a comment.
+roster: Ana, Ben, Chloe, Dev, Esme, Farah, Gus, Hana, Ivo, Jun, Kai, Lena
+roster: Mina, Noel, Opal, Pilar, Quinn, Rosa, Sami, Tess, Uma, Vik, Wren
+
 piece Tidal: Ana, Ben, Chloe, Dev, Esme
 piece Ember: Farah, Gus, Ana
 piece Small Hours: Hana

@@ -11,10 +11,13 @@ import ./report
 // Counts the running orders of a dance concert that leave dancers time to change costume.
 //
 // FILE, or else standard input, has lines like these:
+// roster: Ana, Ben, Chloe
 // piece Tidal: Ana, Ben
 // intermission after 4
 // rule: Tidal is not next to Ember
 // request Maya: Tidal opens the second half
+//
+// The roster is optional, and may take several lines. With one, a cast can have no other name.
 //
 // A rule or a request is a sentence, where PART is the show, the first half or the second half:
 // TITLE opens PART, TITLE closes PART, TITLE does not open PART, TITLE does not close PART

@@ -315,8 +315,11 @@ test "those in no piece are spelled, sorted and wrapped as those in only one are
   })
 }
 
-test "the help lists the wordings" with scenarios {
-  with_tool(() => { expect run_command("--help").stdout.contains("right before") })
+test "the help lists the wordings, and shows a roster" with scenarios {
+  with_tool(() => {
+    help = run_command("--help").stdout
+    expect help.contains("right before") and help.contains("\nroster: Ana, Ben, Chloe\n")
+  })
 }
 
 // Runs the command on a made-up show, compares all that it prints with the model's report, and

@@ -80,6 +80,18 @@ def test_example():
     assert cell == total_of(run(text + "request Test: Meridian is in slot 12\n")) > 0
 
 
+def test_example_roster():
+    text = EXAMPLE.read_text()
+    without = run(re.sub(r"(?m)^roster:.*", "", text), "--samples", "2000")
+    listed = "In only one piece (check the spelling): Wren\n"
+    assert listed in without and run(text, "--samples", "2000") == without.replace(listed, "")
+
+    misspelled = re.sub(r"(?m)^(piece (Ember|Meridian): .*)Ana", r"\1Anna", text)
+    done = subprocess.run([PROGRAM], input=misspelled, text=True, capture_output=True)
+    assert (done.returncode, done.stdout) == (2, ""), done
+    assert done.stderr == 'running-orders: line 6: "Anna" isn\'t on the roster\n'
+
+
 def test_cost_after_the_others():
     """That cost starts from the other granted requests, which isn't what withdrawing one leaves."""
     lines = EXAMPLE.read_text().splitlines(keepends=True)
@@ -126,6 +138,15 @@ def test_large_casts_and_many_requests():
             assert (order.index(f"P{first}") < order.index(f"P{second}")) == (verdict == "Granted")
 
 
+def test_large_roster():
+    uncast = [f"Student {number}" for number in range(50_000)]
+    roster = uncast + [f"D{piece}" for piece in range(16)]
+    report = run(SOLOS + "".join(f"roster: {name}\n" for name in roster))
+    first, *listed = report.split("\n\n")[0].splitlines()
+    assert first.startswith("16 pieces, 16 dancers ") and max(map(len, listed)) <= 100
+    assert " ".join(listed) == "On the roster but in no piece: " + ", ".join(sorted(uncast))
+
+
 def test_lost_output():
     with open("/dev/full", "w") as full:
         done = subprocess.run([PROGRAM, EXAMPLE], stdout=full, stderr=subprocess.PIPE, text=True)
@@ -141,8 +162,10 @@ def test_closed_pipe():
 
 
 test_example()
+test_example_roster()
 test_cost_after_the_others()
 test_the_most_orders()
 test_large_casts_and_many_requests()
+test_large_roster()
 test_lost_output()
 test_closed_pipe()
