@@ -1,9 +1,7 @@
 # Notes
 
 ## Open questions
-- **Should a name in single quotes be refused when a comma cuts it?** Only double quotes are
-  counted, since an apostrophe may start or end a real name. So without a roster, `'Smith, Ana'` and
-  `'Smith, Cleo'` still share a dancer called Smith. With one, they're refused unless Smith is on it.
+None.
 
 ## Rules that must always hold
 1. No offered order puts a dancer in consecutive pieces, unless the intermission separates them.
@@ -17,6 +15,11 @@
 9. The counts in a cost are exact.
 10. With a roster, there's a report only if every name in every cast is on it.
 11. A roster that's accepted changes no count, verdict, grid or sample.
+12. Advice works. Taking each listed dancer out of either piece on her line leaves an order that
+    keeps the conditions. Any other change that's offered leaves exactly the count shown.
+13. No lineup that keeps the conditions has fewer clashes than are listed, and "Recasting can't
+    help" is said only when no lineup keeps them.
+14. Advice changes no count, verdict, grid or sample.
 
 ## Other rules
 - A title with a comma needs no quotes. One with a colon does.
@@ -24,7 +27,20 @@
 - When requests can't all be met, the one that's earlier in the file wins.
 - A request's cost is the share of orders that it removes, alone and after the others.
 - A show has one intermission or none. Without one, a sentence about a half is an error.
-- If the casts and rules leave no order, the report says so and stops, and judges no request.
+- If the casts and rules leave no order, the report says so, gives advice and stops. It judges no
+  request.
+- Advice's conditions are the rules, and the impossible request that it follows, if any. Other
+  requests play no part, and one that's only not granted gets no advice.
+- A pair of pieces in the advice names first the one that's earlier in the file, and the pairs are
+  sorted that way. Dancers are spelled as the casts first have them, and sorted as in other lists.
+- When lineups tie for the fewest clashes, any may be taken, but the seed doesn't affect which. The
+  lineup itself is never printed.
+- The rules that are blamed leave no lineup, with the request if there is one, and none of them can
+  be left out. When several sets would do, earlier rules are preferred.
+- Advice words a rule as it's typed, with single spaces, and lists rules in the file's order. A rule
+  that's typed twice is two rules, so removing one of them doesn't help.
+- Advice may move or add the intermission, but never takes it away.
+- Every line of advice wraps at 100 columns, and goes on at the same indent.
 - The roster is optional. It's all the `roster:` lines together, wherever they are, and each needs
   a name. Its names are read, refused and matched as a cast's are.
 - A dancer who's on the roster twice is an error, which gives the line and spelling of the second.
@@ -40,6 +56,8 @@
   or a mark that stands alone. Anything else would probably hide a dancer.
 - A name, as the commas cut it, can't have an odd number of double quotes, straight or curly. So
   `"Smith, Ana"` and `"Ana, Ben"` are both errors, while `"Ana", "Ben"` and `Ana "Bo" Lee` are read.
+- Single quotes aren't counted, since an apostrophe may start or end a real name. So without a
+  roster, `'Smith, Ana'` and `'Smith, Cleo'` share a dancer called Smith.
 - A dancer is known by the words of her name, whichever marks are between or around them. So
   "Mary-Kate" is "Mary Kate", but "Dan A." isn't "Dana".
 - Jr, Jnr, Sr, Snr, II, III or IV alone is an error, since it's probably the end of "Ben Lee, Jr."
