@@ -151,6 +151,11 @@ test "a name with an odd number of double quotes is refused" {
     == "3: a name has an unmatched quote: write each name without a comma in it"
 }
 
+test "single quotes aren't counted, and don't keep a comma from cutting a name" {
+  expect error_in("piece C: 'Iolani, Andre', O’Neil") == "no error"
+  expect share_a_dancer("'Smith, Ana'", each("'Smith, Cleo'", "‘Smith, Cleo’", "Smith"))
+}
+
 // Each of these is one dancer, whom a spreadsheet would put in a cell of her own.
 table Cell   | name: Str {
   plain      | "Ben"
