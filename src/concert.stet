@@ -20,7 +20,15 @@ pub table holds(relation: Relation, is_earlier: Bool, is_adjacent: Bool) -> Bool
   _             | _     | _    => false
 }
 
-pub type Place = slots(first: Int, last: Int) | relative(Relation, other: Int)
+pub type Section = show | first_half | second_half
+
+// A place in a half isn't kept as slots, so that it follows the intermission if that's moved.
+pub type Place =
+  | slots(first: Int, last: Int)
+  | opens(Section)
+  | closes(Section)
+  | within(Section)
+  | relative(Relation, other: Int)
 
 // Says where a piece has to be, or where it mustn't be. Rules and requests are both conditions.
 pub data Condition { piece: Int, place: Place, is_wanted: Bool = true }
@@ -38,7 +46,7 @@ pub fn Concert.with_rules(self, more: [Condition]) -> Concert {
 
 // Whether the rules let a piece take a slot, wherever the others are.
 pub fn Concert.may_take(self, piece: Int, slot: Int) -> Bool {
-  @rules.all(rule => rule.lets_take(piece, slot))
+  @rules.all(rule => rule.lets_take(self, piece, slot))
 }
 
 // Whether the casts and the rules let one piece run before another, either back to back or not.
@@ -49,9 +57,26 @@ pub fn Concert.may_precede(self, earlier: Int, later: Int, is_adjacent: Bool) ->
   @rules.all(rule => rule.lets_precede(earlier, later, is_adjacent))
 }
 
-fn Condition.lets_take(self, piece: Int, slot: Int) -> Bool {
-  :slots(first, last) = @place else return true
-  piece != @piece or (first <= slot <= last) == @is_wanted
+// Returns a section's first slot, and the one after its last. Without an intermission, a show has
+// no halves.
+pub fn Concert.bounds(self, section: Section) -> (Int, Int)? {
+  match section {
+    :show => (0, @pieces.size)
+    :first_half => (0, try @intermission)
+    :second_half => (try @intermission, @pieces.size)
+  }
+}
+
+fn Condition.lets_take(self, concert: Concert, piece: Int, slot: Int) -> Bool {
+  is_there = match @place {
+    :slots(first, last) => first <= slot <= last
+    :opens(section) => concert.bounds(section) is some((start, _)) and slot == start
+    :closes(section) => concert.bounds(section) is some((_, end)) and slot + 1 == end
+    :within(section) => concert.bounds(section) is some((start, end)) and start <= slot < end
+    :relative(_, _) => return true
+  }
+
+  piece != @piece or is_there == @is_wanted
 }
 
 fn Condition.lets_precede(self, earlier: Int, later: Int, is_adjacent: Bool) -> Bool {

@@ -1,6 +1,6 @@
 // What the claims mean by an order that works, and by the number of such orders. These definitions
 // are never run, and call none of the program's code.
-import ./concert { Concert, Condition, Relation }
+import ./concert { Concert, Condition, Place, Relation }
 
 part proofs/meaning, proofs/cells
 
@@ -38,9 +38,6 @@ pub spec fn share_a_dancer(concert: Concert, first: Int, second: Int) -> Bool {
 
 pub spec fn meets(concert: Concert, order: [Int], condition: Condition) -> Bool {
   match condition.place {
-    :slots(first, last) => every slot in 0..order.size {
-      if order[slot] == condition.piece { (first <= slot <= last) == condition.is_wanted }
-    }
     :relative(relation, other) => every slot in 0..order.size {
       every theirs in 0..order.size {
         if slot != theirs and order[slot] == condition.piece and order[theirs] == other {
@@ -48,6 +45,30 @@ pub spec fn meets(concert: Concert, order: [Int], condition: Condition) -> Bool 
         }
       }
     }
+    else => every slot in 0..order.size {
+      if order[slot] == condition.piece {
+        is_in_place(concert, slot, condition.place) == condition.is_wanted
+      }
+    }
+  }
+}
+
+// Whether a slot is one that the place names. Halves are where the intermission puts them.
+pub spec fn is_in_place(concert: Concert, slot: Int, place: Place) -> Bool {
+  has_halves = concert.intermission is not none
+  match place {
+    :slots(first, last) => first <= slot <= last
+    :opens(:show) => slot == 0
+    :opens(:first_half) => has_halves and slot == 0
+    :opens(:second_half) => concert.intermission is some(after) and slot == after
+    :closes(:show) => slot == concert.pieces.size - 1
+    :closes(:first_half) => concert.intermission is some(after) and slot == after - 1
+    :closes(:second_half) => has_halves and slot == concert.pieces.size - 1
+    :within(:show) => 0 <= slot < concert.pieces.size
+    :within(:first_half) => concert.intermission is some(after) and 0 <= slot < after
+    :within(:second_half) =>
+      concert.intermission is some(after) and after <= slot < concert.pieces.size
+    :relative(_, _) => false
   }
 }
 

@@ -1,6 +1,6 @@
 // A slow and obvious model for the tests. It lists every order and checks each as a stage manager
 // would, and shares only its types with the program.
-import ./concert { Concert, Condition, Piece, Relation }
+import ./concert { Concert, Condition, Piece, Place, Relation, Section }
 
 // Generated concerts draw on few pieces and dancers, so that casts and rules often collide.
 type Index = Int where 0 <= it < 6
@@ -8,7 +8,10 @@ type Dancer = ana | ben | cleo | dev | eli | fay
 
 pub type Wish =
   | slots(piece: Index, first: Index, length: Index, is_wanted: Bool)
+  | section(piece: Index, Spot, Section, is_wanted: Bool)
   | relative(piece: Index, Relation, other: Index, is_wanted: Bool)
+
+pub type Spot = start | end | anywhere
 
 pub data Sketch { last_piece: Index, roles: List<(Dancer, Index)>, intermission: Index }
 
@@ -24,7 +27,7 @@ pub fn Sketch.concert(self, rules: [Wish]) -> Concert {
   Concert { pieces, intermission, rules: @conditions(rules) }
 }
 
-// Leaves out any wish that relates a piece to itself, which a concert's file can't do.
+// A concert's file can't relate a piece to itself, or name a half if there's no intermission.
 pub fn Sketch.conditions(self, wishes: [Wish]) -> List<Condition> {
   var conditions = List<Condition>()
   for wish in wishes {
@@ -33,6 +36,16 @@ pub fn Sketch.conditions(self, wishes: [Wish]) -> List<Condition> {
         first = from % @size()
         last = min(first + length, @last_piece)
         conditions.push(Condition { piece: piece % @size(), place: :slots(first, last), is_wanted })
+      }
+      :section(piece, spot, wanted, is_wanted) => {
+        section = if 0 < @intermission < @size() { wanted } else { Section.show }
+        place: Place = match spot {
+          :start => :opens(section)
+          :end => :closes(section)
+          :anywhere => :within(section)
+        }
+
+        conditions.push(Condition { piece: piece % @size(), place, is_wanted })
       }
       :relative(piece, relation, other, is_wanted) => if piece % @size() != other % @size() {
         conditions.push(Condition {
@@ -90,6 +103,9 @@ pub fn works(concert: Concert, order: [Int]) -> Bool {
 fn is_there(concert: Concert, order: [Int], rule: Condition) -> Bool {
   match rule.place {
     :slots(first, last) => order[first..last + 1].has(rule.piece)
+    :opens(section) => pieces_in(concert, order, section).first() == rule.piece
+    :closes(section) => pieces_in(concert, order, section).last() == rule.piece
+    :within(section) => pieces_in(concert, order, section).has(rule.piece)
     :relative(relation, other) => {
       gap = position(concert, order, other) - position(concert, order, rule.piece)
       match relation {
@@ -101,6 +117,12 @@ fn is_there(concert: Concert, order: [Int], rule: Condition) -> Bool {
       }
     }
   }
+}
+
+fn pieces_in(concert: Concert, order: [Int], section: Section) -> List<Int> {
+  if section is :show { return order }
+  after = concert.intermission else panic("only a show with an intermission has halves")
+  if section is :first_half { order[..after] } else { order[after..] }
 }
 
 // A piece's place in the evening, where the intermission takes up a place too.

@@ -27,7 +27,7 @@ test "every kind of line is read" {
       Request {
         choreographer: "Maya Okafor",
         sentence: "Ember opens the second half",
-        condition: Condition { piece: 1, place: :slots(1, 1) },
+        condition: Condition { piece: 1, place: :opens(:second_half) },
       },
     ],
     dancers: Map.of_pairs([("ana ruiz", "Ana Ruiz"), ("ben", "Ben"), ("cleo", "Cleo")]),

@@ -1,5 +1,5 @@
 // Reads the sentence of a rule or a request, such as "Tidal opens the second half".
-import ./concert { Concert, Condition, Place, Relation }
+import ./concert { Concert, Condition, Place, Relation, Section }
 import ./names
 
 pub type Mistake =
@@ -69,8 +69,8 @@ fn read_predicate(concert: Concert, piece: Int, words: Str) -> Condition {
     rest = words.strip_prefix(verb.words) else continue
     place: Place = match verb.action {
       :stands => read_place(concert, piece, rest)
-      :opens => only(read_section(concert, rest).0)
-      :closes => only(read_section(concert, rest).1)
+      :opens => :opens(read_section(concert, rest))
+      :closes => :closes(read_section(concert, rest))
     }
 
     return Condition { piece, place, is_wanted: verb.is_wanted }
@@ -84,10 +84,7 @@ fn only(slot: Int) -> Place { :slots(slot, slot) }
 fn read_place(concert: Concert, piece: Int, words: Str) -> Place {
   if words.strip_prefix("in slot ") is some(number) { return only(read_slot(concert, number)) }
   if words.strip_prefix("in slots ") is some(range) { return read_range(concert, range) }
-  if words.strip_prefix("in ") is some(section) {
-    (first, last) = read_section(concert, section)
-    return :slots(first, last)
-  }
+  if words.strip_prefix("in ") is some(section) { return :within(read_section(concert, section)) }
 
   for relation in Relation.all {
     title = words.strip_prefix(words_for(relation)) else continue
@@ -100,15 +97,16 @@ fn read_place(concert: Concert, piece: Int, words: Str) -> Place {
   fail Mistake.unknown_wording(words)
 }
 
-// Returns the first and last slots of the show or of one half.
-fn read_section(concert: Concert, words: Str) -> (Int, Int) {
-  last = concert.pieces.size - 1
-  match words {
-    "the show" => (0, last)
-    "the first half" => (0, (concert.intermission else fail Mistake.no_intermission) - 1)
-    "the second half" => (concert.intermission else fail Mistake.no_intermission, last)
+fn read_section(concert: Concert, words: Str) -> Section {
+  section: Section = match words {
+    "the show" => :show
+    "the first half" => :first_half
+    "the second half" => :second_half
     else => fail Mistake.unknown_wording(words)
   }
+
+  if concert.bounds(section) is none { fail Mistake.no_intermission }
+  section
 }
 
 fn read_range(concert: Concert, words: Str) -> Place {

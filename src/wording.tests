@@ -10,23 +10,23 @@ fn read_five(sentence: Str) -> Condition {
 }
 
 test "a piece can open or close the show or a half, or be kept from it" {
-  for (section, first, last) in [("show", 0, 4), ("first half", 0, 1), ("second half", 2, 4)] {
-    opening = Condition { piece: 1, place: :slots(first, first) }
-    expect read_five("Birch opens the {section}") == opening
-    expect read_five("Birch does not open the {section}")
-      == Condition { ..opening, is_wanted: false }
+  for section in Section.all {
+    words = section.name.replace("_", " ")
+    opening = Condition { piece: 1, place: :opens(section) }
+    expect read_five("Birch opens the {words}") == opening
+    expect read_five("Birch does not open the {words}") == Condition { ..opening, is_wanted: false }
 
-    closing = Condition { piece: 1, place: :slots(last, last) }
-    expect read_five("Birch closes the {section}") == closing
-    expect read_five("Birch does not close the {section}")
+    closing = Condition { piece: 1, place: :closes(section) }
+    expect read_five("Birch closes the {words}") == closing
+    expect read_five("Birch does not close the {words}")
       == Condition { ..closing, is_wanted: false }
   }
 }
 
 test "each place can be asked for or ruled out" {
   places: List<(Str, Place)> = [
-    ("in the first half", :slots(0, 1)),
-    ("in the second half", :slots(2, 4)),
+    ("in the first half", :within(:first_half)),
+    ("in the second half", :within(:second_half)),
     ("in slot 5", :slots(4, 4)),
     ("in slots 1 to 3", :slots(0, 2)),
     ("before Elm", :relative(:before, 3)),
@@ -40,6 +40,26 @@ test "each place can be asked for or ruled out" {
     expect read_five("Cedar is {words}") == Condition { piece: 2, place }
     expect read_five("Cedar is not {words}") == Condition { piece: 2, place, is_wanted: false }
   }
+}
+
+test "a sentence about a half follows the intermission, while slot numbers stay" {
+  (words, after_two, after_three) = each<(Str, List<Int>, List<Int>)>(
+    ("opens the show", [0], [0]),
+    ("closes the show", [4], [4]),
+    ("opens the first half", [0], [0]),
+    ("closes the first half", [1], [2]),
+    ("opens the second half", [2], [3]),
+    ("closes the second half", [4], [4]),
+    ("is in the first half", [0, 1], [0, 1, 2]),
+    ("is in the second half", [2, 3, 4], [3, 4]),
+    ("is in slots 1 to 2", [0, 1], [0, 1]),
+    ("is in slot 3", [2], [2]),
+  )
+
+  show = titled(["Ash", "Birch", "Cedar", "Elm", "Fir"]).with_rules([read_five("Ash {words}")])
+  moved = Concert { ..show, intermission: 3 }
+  expect [0, 1, 2, 3, 4].filter(slot => show.may_take(0, slot)) == after_two
+  expect [0, 1, 2, 3, 4].filter(slot => moved.may_take(0, slot)) == after_three
 }
 
 test "case and spacing don't matter" {
