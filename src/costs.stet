@@ -1,4 +1,5 @@
 // Words what became of each request, and how much freedom it uses up.
+import ./advice
 import ./layout
 import ./meaning { order_count }
 import ./plan { Plan, Request }
@@ -64,6 +65,7 @@ pub fn write(plan: Plan, ruling: Ruling, possible: Int, left: Int) -> Text {
     }
 
     text += entry(index, request, outcome.verdict, alone, after_others)
+    if outcome.verdict is :impossible { text += advice.write(plan, request.condition, indent: 3) }
   }
 
   text

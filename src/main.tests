@@ -386,6 +386,7 @@ test "the made-up shows reach every kind of verdict and cost" with scenarios {
       "costs 0%",
       "In only one piece",
       "On the roster but in no piece",
+      "Without the rule",
     ] {
       expect reports.any(report => report.contains(words))
     }

@@ -15,6 +15,7 @@ type Evening = List<Text>
 const pause = "-- intermission --"
 
 data Sentence { title: Text, is_negated: Bool, wording: Wording }
+data Rule { sentence: Sentence, line: Text }
 type Section = show | first_half | second_half
 type Side = before | after | right_before | right_after | next_to
 
@@ -29,7 +30,7 @@ pub type Show {
   casts: Map<Text, List<Text>>,
   intermission: Int?,
   roster: List<Text>? = none,
-  rules: List<Sentence> = [],
+  rules: List<Rule> = [],
   requests: List<Sentence> = [],
 }
 
@@ -43,7 +44,11 @@ pub fn Show.random(edit rng: random.Rng) -> Show {
   }
 
   if size > 1 and rng.below(4) > 0 { show.intermission = 1 + rng.below(size - 1) }
-  for _ in 0..rng.below(3) { show.rules.push(show.random_sentence(edit rng)) }
+  for _ in 0..rng.below(3) {
+    sentence = show.random_sentence(edit rng)
+    show.rules.push(Rule { sentence, line: respelled(edit rng, "rule: {sentence.typed()}") })
+  }
+
   for _ in 0..rng.below(9) { show.requests.push(show.random_sentence(edit rng)) }
 
   show
@@ -102,7 +107,7 @@ pub fn Show.typed(self, edit rng: random.Rng) -> Text {
 
   var kinds: List<List<Text>> = [
     pieces,
-    @rules.map(rule => respelled(edit rng, "rule: {rule.typed()}")),
+    @rules.map(rule => rule.line),
     List.filled_by(@requests.size, at => "request Maker {at}: {@requests[at].typed()}"),
     ["", "# piece Cut: Ben"],
   ]
@@ -194,7 +199,7 @@ pub data Expected { report: Text, programs: List<Text> }
 pub fn Show.expected(self) -> Expected {
   all = @evenings()
   rested = all.filter(evening => @leaves_time(evening))
-  possible = rested.filter(evening => @rules.all(rule => rule.is_true_of(evening)))
+  possible = rested.filter(evening => @rules.all(rule => rule.sentence.is_true_of(evening)))
   var report = "{@summary()}\nORDERS\n{all.size} in all\n"
   report += "{rested.size} with time for every costume change\n"
   if not @rules.is_empty() {
@@ -203,7 +208,7 @@ pub fn Show.expected(self) -> Expected {
 
   if possible.is_empty() {
     report += "\nNo order works, even without requests. Change a cast, a rule or the intermission.\n"
-    return Expected { report, programs: [] }
+    return Expected { report: report + @advice([]), programs: [] }
   }
 
   met = possible.map(evening => @requests.map(request => request.is_true_of(evening)))
@@ -218,10 +223,35 @@ pub fn Show.expected(self) -> Expected {
     report += "\nREQUESTS (the cost is the share of orders that a request removes)\n"
     for at, request in @requests {
       report += "{at + 1}. Maker {at}: {request.typed()}\n{outcome(met, granted, at)}"
+      if meeting(met, [at]) == 0 { report += @advice([request]) }
     }
   }
 
   Expected { report: report + @grid(left), programs: left.map(evening => listing(evening)) }
+}
+
+// `asked` has the impossible request, if there is one.
+fn Show.advice(self, asked: [Sentence]) -> Text {
+  var text = ""
+  for at, rule in @rules {
+    count = Show { ..self, rules: @rules[..at] + @rules[at + 1..] }.orders_meeting(asked)
+    if count > 0 {
+      text += "Without the rule \"{rule.wording()}\": {count.with_noun("order")}\n"
+    }
+  }
+
+  text
+}
+
+fn Rule.wording(self) -> Text { @line.replace("\u{a0}", " ").words().list()[1..].join(" ") }
+
+fn Show.lineups_meeting(self, asked: [Sentence]) -> List<Evening> {
+  conditions = @rules.map(rule => rule.sentence) + asked
+  @evenings().filter(evening => conditions.all(condition => condition.is_true_of(evening)))
+}
+
+fn Show.orders_meeting(self, asked: [Sentence]) -> Int {
+  @lineups_meeting(asked).count(evening => @leaves_time(evening))
 }
 
 fn Show.summary(self) -> Text {

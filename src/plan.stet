@@ -14,10 +14,11 @@ pub data Request { choreographer: Text, sentence: Text, condition: Condition }
 
 pub data Plan {
   concert: Concert,
+  rule_sentences: List<Text>,  // Each of the concert's rules, as it's typed.
   requests: List<Request>,
   dancers: Map<Text, Text>,  // The key of each dancer in a piece, and her name as first spelled.
   roster: Map<Text, Text>,   // The same for the roster. It's empty only if the file has none.
-}
+} where rule_sentences.size == concert.rules.size
 
 pub fn Plan.wishes(self) -> List<Condition> { @requests.map(request => request.condition) }
 
@@ -206,7 +207,7 @@ fn Draft.finish(self) -> Plan {
 
   @check_roster()
   var concert = Concert { pieces: @pieces, intermission: @intermission?.after, rules: [] }
-  var requests = List<Request>()
+  var rule_sentences = List<Text>(), requests = List<Request>()
   for sentence in @sentences {
     if sentence.choreographer is some(name)
         and @pieces.any(piece => splits_title(name, sentence.text, piece.title)) {
@@ -224,11 +225,12 @@ fn Draft.finish(self) -> Plan {
       requests.push(Request { choreographer, sentence: sentence.text, condition })
     } else {
       concert.rules.push(condition)
+      rule_sentences.push(sentence.text)
     }
   }
 
   dancers = Map.of_pairs(@dancers.map((key, mention) => (key, names.tidy(mention.typed))))
-  Plan { concert, requests, dancers, roster: @roster }
+  Plan { concert, rule_sentences, requests, dancers, roster: @roster }
 }
 
 fn Draft.check_roster(self) {

@@ -23,6 +23,7 @@ test "every kind of line is read" {
       intermission: 1,
       rules: [Condition { piece: 0, place: :relative(:next_to, 1), is_wanted: false }],
     },
+    rule_sentences: ["Study #2: Water is not next to Ember"],
     requests: [
       Request {
         choreographer: "Maya Okafor",

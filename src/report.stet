@@ -1,6 +1,7 @@
 // Words the report. People count slots from 1.
 import io
 import unicode
+import ./advice
 import ./concert { Concert }
 import ./costs
 import ./layout { Column, paragraph }
@@ -101,6 +102,7 @@ pub fn write(plan: Plan, sampling: Sampling, add: fn([u8]) fails io.Error) {
   if possible == 0 {
     add(count_table(counts))
     add("\nNo order works, even without requests. Change a cast, a rule or the intermission.\n")
+    add(advice.write(plan, none, indent: 0))
     return
   }
 
