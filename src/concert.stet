@@ -44,6 +44,17 @@ pub fn Concert.with_rules(self, more: [Condition]) -> Concert {
   Concert { ..self, rules: @rules + more }
 }
 
+// Returns the same concert without the rules from `start` up to `end`.
+pub fn Concert.without_rules(self, start: Int, end: Int) -> Concert {
+  require 0 <= start <= end <= @rules.size
+
+  Concert { ..self, rules: @rules[..start] + @rules[end..] }
+}
+
+pub fn Concert.with_intermission(self, after: Int) -> Concert {
+  Concert { ..self, intermission: after }
+}
+
 // Whether the rules let a piece take a slot, wherever the others are.
 pub fn Concert.may_take(self, piece: Int, slot: Int) -> Bool {
   @rules.all(rule => rule.lets_take(self, piece, slot))

@@ -119,6 +119,7 @@ test "a concert with no order has no grid, and blames no request" with scenarios
     0  with time for every costume change
 
     No order works, even without requests. Change a cast, a rule or the intermission.
+    With the intermission after slot 1: 2 orders
 
     """
   with_tool(() => {
@@ -387,6 +388,7 @@ test "the made-up shows reach every kind of verdict and cost" with scenarios {
       "In only one piece",
       "On the roster but in no piece",
       "Without the rule",
+      "With the intermission",
     ] {
       expect reports.any(report => report.contains(words))
     }

@@ -240,7 +240,17 @@ fn Show.advice(self, asked: [Sentence]) -> Text {
     }
   }
 
-  text
+  aim = @intermission.map(after => F64(after)) else F64(@casts.size) / 2.0
+  var shift = "", distance = F64.infinity()
+  for after in 1..@casts.size {
+    count = Show { ..self, intermission: after }.orders_meeting(asked)
+    if count > 0 and (F64(after) - aim).abs() < distance {
+      distance = (F64(after) - aim).abs()
+      shift = "With the intermission after slot {after}: {count.with_noun("order")}\n"
+    }
+  }
+
+  text + shift
 }
 
 fn Rule.wording(self) -> Text { @line.replace("\u{a0}", " ").words().list()[1..].join(" ") }

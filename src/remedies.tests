@@ -1,4 +1,5 @@
-import ./model { Sketch, Wish, working_orders }
+import ./concert { Condition }
+import ./model { Sketch, Wish, concert_of, solos, working_orders }
 
 // The last condition is tried both as a rule and as the request.
 fn dead_end_of(sketch: Sketch, wishes: [Wish]) -> DeadEnd {
@@ -20,4 +21,43 @@ test "the waivers are those that the model finds, rule by rule" (
   }
 
   expect dead_end.waivers() == expected
+}
+
+test "the shift is the first that works, going outward and trying the earlier side first" (
+  sketch: Sketch,
+  wishes: List<Wish>,
+) {
+  concert = sketch.concert(wishes.first_items(each(0, 1, 3)))
+  size = concert.pieces.size
+  (low, high) = if concert.intermission is some(at) {
+    (at - 1, at + 1)
+  } else {
+    (size / 2, (size + 1) / 2)
+  }
+
+  outward = List.filled_by(size, step => step).flat_map(step => [low - step, high + step])
+  shifts = outward.filter(after => 0 < after < size).map(after => Shift {
+    after,
+    orders: working_orders(Concert { ..concert, intermission: after }).size,
+  })
+
+  expect nearest_shift(concert) == shifts.filter(shift => shift.orders > 0).first()
+}
+
+test "a new intermission goes nearest to the middle, and the earlier of two wins" {
+  (size, after) = each((2, 1), (3, 1), (4, 2), (5, 2), (6, 3))
+  expect nearest_shift(concert_of(solos()[..size]))?.after == after
+}
+
+test "the intermission may move to the far end of the show, but isn't taken away" {
+  rules = [
+    Condition { piece: 0, place: :opens(:second_half) },
+    Condition { piece: 0, place: :closes(:show) },
+  ]
+
+  expect nearest_shift(concert_of(solos()[..6], intermission: 1, rules: rules))
+    == Shift { after: 5, orders: 120 }
+
+  together = Condition { piece: 0, place: :relative(:next_to, 1) }
+  expect nearest_shift(concert_of(solos()[..2], intermission: 1, rules: [together])) is none
 }
