@@ -55,6 +55,11 @@ pub fn Concert.with_intermission(self, after: Int) -> Concert {
   Concert { ..self, intermission: after }
 }
 
+// Returns the same concert with nobody in it, whose orders are the lineups that keep the rules.
+pub fn Concert.without_casts(self) -> Concert {
+  Concert { ..self, pieces: @pieces.map(piece => Piece { title: piece.title, cast: Set() }) }
+}
+
 // Whether the rules let a piece take a slot, wherever the others are.
 pub fn Concert.may_take(self, piece: Int, slot: Int) -> Bool {
   @rules.all(rule => rule.lets_take(self, piece, slot))

@@ -75,6 +75,10 @@ pub fn solos() -> List<Str> { "a b c d e f g h i j k l m n o p".words().list() }
 
 // Returns every order that works, in dictionary order.
 pub fn working_orders(concert: Concert) -> List<List<Int>> {
+  lineups_keeping_rules(concert).filter(order => works(concert, order)).sorted()
+}
+
+pub fn lineups_keeping_rules(concert: Concert) -> List<List<Int>> {
   var orders: List<List<Int>> = [[]]
   for piece in 0..concert.pieces.size {
     var longer = List<List<Int>>()
@@ -85,18 +89,27 @@ pub fn working_orders(concert: Concert) -> List<List<Int>> {
     orders = longer
   }
 
-  orders.filter(order => works(concert, order)).sorted()
+  orders.filter(order => keeps_rules(concert, order))
 }
 
 pub fn works(concert: Concert, order: [Int]) -> Bool {
   if order.sorted() != List.filled_by(concert.pieces.size, piece => piece) { return false }
+  clashes(concert, order) == 0 and keeps_rules(concert, order)
+}
+
+pub fn clashes(concert: Concert, order: [Int]) -> Int {
+  var count = 0
   for slot in 1..order.size {
     if concert.intermission == slot { continue }
     for dancer in concert.pieces[order[slot]].cast {
-      if concert.pieces[order[slot - 1]].cast.has(dancer) { return false }
+      if concert.pieces[order[slot - 1]].cast.has(dancer) { count += 1 }
     }
   }
 
+  count
+}
+
+fn keeps_rules(concert: Concert, order: [Int]) -> Bool {
   concert.rules.all(rule => is_there(concert, order, rule) == rule.is_wanted)
 }
 
