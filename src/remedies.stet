@@ -1,16 +1,35 @@
 // Finds changes of which each alone would leave an order, where none works.
 import ./concert { Concert }
 import ./orders
+import ./recasting { Overlap }
+import ./requests
 
 // The conditions that leave no order are the concert's rules. The first `rule_count` are the
 // producer's own, which could be dropped. One after those is the request, which has to be met.
 pub data DeadEnd { concert: Concert, rule_count: Int } where 0 <= rule_count <= concert.rules.size
+
+pub type Recasting =
+  | clear(List<Overlap>)
+  | hopeless(blamed_rules: List<Int>)  // With no rules, the request leaves no lineup by itself.
 
 // A rule to drop, and the number of orders that this leaves.
 pub data Waiver { rule: Int, orders: Int }
 
 // Another position for the intermission, and the number of orders that this leaves.
 pub data Shift { after: Int, orders: Int }
+
+pub fn DeadEnd.recasting(self) -> Recasting {
+  if recasting.fewest_clashes(@concert) is some(overlaps) { return :clear(overlaps) }
+  :hopeless(@blamed_rules())
+}
+
+// With no casts and no rules, every lineup is an order. So the conditions can be judged there as
+// requests are.
+fn DeadEnd.blamed_rules(self) -> List<Int> {
+  bare = Concert { ..@concert.without_casts(), rules: [] }
+  conditions = List.filled_by(@concert.rules.size, index => index)
+  requests.find_rivals(bare, @concert.rules, conditions[..@rule_count], conditions[@rule_count..])
+}
 
 // Returns each rule whose removal alone would leave an order.
 pub fn DeadEnd.waivers(self) -> List<Waiver> { waivers_among(@concert, 0, @rule_count) }

@@ -1,10 +1,40 @@
 import ./concert { Condition }
-import ./model { Sketch, Wish, concert_of, solos, working_orders }
+import ./model { Sketch, Wish, concert_of, lineups_keeping_rules, solos, working_orders }
 
 // The last condition is tried both as a rule and as the request.
 fn dead_end_of(sketch: Sketch, wishes: [Wish]) -> DeadEnd {
   concert = sketch.concert(wishes.first_items(each(1, 3, 7)))
   DeadEnd { concert, rule_count: concert.rules.size - min(each(0, 1), concert.rules.size) }
+}
+
+// Whether some lineup keeps these rules, and the request if there is one.
+fn has_lineup(dead_end: DeadEnd, chosen: [Int]) -> Bool {
+  conditions = dead_end.concert.rules
+  rules = chosen.map(rule => conditions[rule]) + conditions[dead_end.rule_count..]
+  not lineups_keeping_rules(Concert { ..dead_end.concert, rules }).is_empty()
+}
+
+test "rules are blamed just when they leave no lineup, and none needlessly" (
+  sketch: Sketch,
+  wishes: List<Wish>,
+) {
+  dead_end = dead_end_of(sketch, wishes)
+  match dead_end.recasting() {
+    :clear(_) => {
+      expect not lineups_keeping_rules(dead_end.concert).is_empty()
+    }
+    :hopeless(blamed) => {
+      expect blamed.is_sorted() and blamed.all(rule => rule < dead_end.rule_count)
+      expect not has_lineup(dead_end, blamed)
+      for at in 0..blamed.size { expect has_lineup(dead_end, blamed[..at] + blamed[at + 1..]) }
+    }
+  }
+}
+
+test "of two sets of rules that could be blamed, the earlier is" {
+  rules = [0, 1, 2].map(piece => Condition { piece, place: :opens(:show) })
+  dead_end = DeadEnd { concert: concert_of(solos()[..3], rules: rules), rule_count: 3 }
+  expect dead_end.recasting() == :hopeless([0, 1])
 }
 
 test "the waivers are those that the model finds, rule by rule" (

@@ -57,15 +57,15 @@ pub spec fn apart_from(request: Int, chosen: [Int]) -> List<Int> {
   chosen.filter(other => other != request)
 }
 
-// The rivals leave no order for the request, but would leave one if any of them gave way.
+// The rivals leave no order for the kept requests, but would leave one if any of them gave way.
 pub spec fn are_to_blame(
   concert: Concert,
   wishes: [Condition],
   rivals: [Int],
-  request: Int,
+  kept: [Int],
 ) -> Bool {
-  orders_with(concert, wishes, rivals + [request]) == 0 and every spared in rivals {
-    orders_with(concert, wishes, apart_from(spared, rivals) + [request]) > 0
+  orders_with(concert, wishes, rivals + kept) == 0 and every spared in rivals {
+    orders_with(concert, wishes, apart_from(spared, rivals) + kept) > 0
   }
 }
 
@@ -102,7 +102,7 @@ pub fn decide(concert: Concert, wishes: [Condition]) -> Ruling {
   // A refusal names earlier, granted requests that really block it, and none that needn't be named.
   claim every request, outcome in result.outcomes {
     if outcome.verdict is :blocked(rivals) {
-      are_to_blame(concert, wishes, rivals, request)
+      are_to_blame(concert, wishes, rivals, [request])
         and every rival in rivals { rival < request and result.granted.has(rival) }
     }
   }
@@ -138,7 +138,8 @@ fn judge(concert: Concert, wishes: [Condition], granted: [Int], request: Int) ->
   claim if result.verdict is :impossible { cannot_be_met(concert, wishes[request]) }
   claim (result.verdict is :granted) == (orders_with(concert, wishes, granted + [request]) > 0)
   claim if result.verdict is :blocked(rivals) {
-    are_to_blame(concert, wishes, rivals, request) and every rival in rivals { granted.has(rival) }
+    are_to_blame(concert, wishes, rivals, [request])
+      and every rival in rivals { granted.has(rival) }
   }
 
   orders_alone = count_meeting(concert, wishes, [request])
@@ -154,38 +155,44 @@ fn judge(concert: Concert, wishes: [Condition], granted: [Int], request: Int) ->
   } else if count_meeting(concert, wishes, granted + [request]) > 0 {
     :granted
   } else {
-    :blocked(find_rivals(concert, wishes, granted, request))
+    :blocked(find_rivals(concert, wishes, granted, [request]))
   }
 
   Outcome { orders_alone, verdict }
 }
 
-// Returns some granted requests that together block this one, and of which none can be left out.
-// Each round searches for the shortest run of suspects that's enough, whose last must be a rival.
-fn find_rivals(concert: Concert, wishes: [Condition], granted: [Int], request: Int) -> List<Int> {
-  proved require not granted.has(request), orders_with(concert, wishes, granted + [request]) == 0
-  claim are_to_blame(concert, wishes, result, request)
-  claim every rival in result { granted.has(rival) }
+// Returns some candidates that leave no order together with the `kept` ones, and of which none can
+// be left out. Each round searches for the shortest run of suspects that's enough, whose last must
+// be a rival.
+pub fn find_rivals(
+  concert: Concert,
+  wishes: [Condition],
+  candidates: [Int],
+  kept: [Int],
+) -> List<Int> {
+  proved require every candidate in candidates { not kept.has(candidate) }
+  proved require orders_with(concert, wishes, candidates + kept) == 0
+  claim are_to_blame(concert, wishes, result, kept)
+  claim every rival in result { candidates.has(rival) }
 
-  var conflict: List<Int> = [request], suspects = granted.size
+  var conflict = copy kept, suspects = candidates.size
   spec var rivals = List<Int>()
   while count_meeting(concert, wishes, conflict) > 0 {
-    invariant conflict == rivals + [request] and every rival in rivals { granted.has(rival) }
+    invariant conflict == rivals + kept and every rival in rivals { candidates.has(rival) }
 
-    // What's still suspected is enough to block the request, and needs each rival that's been
-    // found.
-    invariant 0 <= suspects <= granted.size
-      and are_narrowed(concert, wishes, granted[..suspects], rivals, request)
+    // What's still suspected is enough to leave no order, and needs each rival that's been found.
+    invariant 0 <= suspects <= candidates.size
+      and are_narrowed(concert, wishes, candidates[..suspects], rivals, kept)
 
-    spec suspected = granted[..suspects]
-    suspects = last_straw(concert, wishes, granted[..suspects], conflict)
-    proof one_more_rival(concert, wishes, suspected, suspects, rivals, request)
-    spec rivals = [granted[suspects]] + rivals
-    conflict.insert(0, granted[suspects])
+    spec suspected = candidates[..suspects]
+    suspects = last_straw(concert, wishes, candidates[..suspects], conflict)
+    proof one_more_rival(concert, wishes, suspected, suspects, rivals, kept)
+    spec rivals = [candidates[suspects]] + rivals
+    conflict.insert(0, candidates[suspects])
   }
 
-  proof all_are_found(concert, wishes, granted[..suspects], rivals, request)
-  copy conflict[..conflict.size - 1]
+  proof all_are_found(concert, wishes, candidates[..suspects], rivals, kept)
+  copy conflict[..conflict.size - kept.size]
 }
 
 // Adding the suspects one by one to the chosen requests ends with no order. This returns the

@@ -90,16 +90,16 @@ proof fn stays_refused(concert: Concert, wishes: [Condition], granted: [Int], re
   }
 }
 
-// The suspects and the rivals so far block the request, and wouldn't without any one of the rivals.
+// The suspects and the rivals so far leave no order, and wouldn't without any one of the rivals.
 spec fn are_narrowed(
   concert: Concert,
   wishes: [Condition],
   suspects: [Int],
   rivals: [Int],
-  request: Int,
+  kept: [Int],
 ) -> Bool {
-  orders_with(concert, wishes, suspects + (rivals + [request])) == 0 and every spared in rivals {
-    orders_with(concert, wishes, apart_from(spared, suspects + rivals) + [request]) > 0
+  orders_with(concert, wishes, suspects + (rivals + kept)) == 0 and every spared in rivals {
+    orders_with(concert, wishes, apart_from(spared, suspects + rivals) + kept) > 0
   }
 }
 
@@ -109,24 +109,24 @@ proof fn one_more_rival(
   suspects: [Int],
   at: Int,
   rivals: [Int],
-  request: Int,
+  kept: [Int],
 ) {
-  require 0 <= at < suspects.size, are_narrowed(concert, wishes, suspects, rivals, request)
-  require orders_with(concert, wishes, suspects[..at] + (rivals + [request])) > 0
-  require orders_with(concert, wishes, suspects[..at + 1] + (rivals + [request])) <= 0
+  require 0 <= at < suspects.size, are_narrowed(concert, wishes, suspects, rivals, kept)
+  require orders_with(concert, wishes, suspects[..at] + (rivals + kept)) > 0
+  require orders_with(concert, wishes, suspects[..at + 1] + (rivals + kept)) <= 0
 
   spec more = [suspects[at]] + rivals
-  claim are_narrowed(concert, wishes, suspects[..at], more, request)
+  claim are_narrowed(concert, wishes, suspects[..at], more, kept)
 
-  prove suspects[..at] + (more + [request]) == suspects[..at + 1] + (rivals + [request])
+  prove suspects[..at] + (more + kept) == suspects[..at + 1] + (rivals + kept)
   prove every spared in more {
-    orders_with(concert, wishes, apart_from(spared, suspects[..at] + more) + [request]) > 0
+    orders_with(concert, wishes, apart_from(spared, suspects[..at] + more) + kept) > 0
   } by {
-    spec rest = apart_from(spared, suspects[..at] + more) + [request]
+    spec rest = apart_from(spared, suspects[..at] + more) + kept
     if spared == suspects[at] {
-      more_leave_fewer(concert, wishes, rest, suspects[..at] + (rivals + [request]))
+      more_leave_fewer(concert, wishes, rest, suspects[..at] + (rivals + kept))
     } else {
-      more_leave_fewer(concert, wishes, rest, apart_from(spared, suspects + rivals) + [request])
+      more_leave_fewer(concert, wishes, rest, apart_from(spared, suspects + rivals) + kept)
     }
   }
 }
@@ -136,20 +136,20 @@ proof fn all_are_found(
   wishes: [Condition],
   suspects: [Int],
   rivals: [Int],
-  request: Int,
+  kept: [Int],
 ) {
-  require are_narrowed(concert, wishes, suspects, rivals, request)
-  require orders_with(concert, wishes, rivals + [request]) <= 0
-  claim are_to_blame(concert, wishes, rivals, request)
+  require are_narrowed(concert, wishes, suspects, rivals, kept)
+  require orders_with(concert, wishes, rivals + kept) <= 0
+  claim are_to_blame(concert, wishes, rivals, kept)
 
   prove every spared in rivals {
-    orders_with(concert, wishes, apart_from(spared, rivals) + [request]) > 0
+    orders_with(concert, wishes, apart_from(spared, rivals) + kept) > 0
   } by {
     more_leave_fewer(
       concert,
       wishes,
-      apart_from(spared, rivals) + [request],
-      apart_from(spared, suspects + rivals) + [request],
+      apart_from(spared, rivals) + kept,
+      apart_from(spared, suspects + rivals) + kept,
     )
   }
 }
