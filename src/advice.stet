@@ -1,15 +1,36 @@
 // Words the advice on what to change when no order works, or none meets a request.
 import ./concert { Condition }
-import ./layout { paragraph }
+import ./layout { name_list, paragraph }
 import ./plan { Plan }
-import ./remedies { DeadEnd, Shift, Waiver }
+import ./recasting { Overlap }
+import ./remedies { DeadEnd, Recasting, Shift, Waiver }
 
 // The conditions are the rules, and the request if there is one.
 pub fn write(plan: Plan, request: Condition?, indent: Size) -> Text {
   concert = if request is some(wish) { plan.concert.with_rules([wish]) } else { plan.concert }
   dead_end = DeadEnd { concert, rule_count: plan.concert.rules.size }
-  waivers_text(plan, dead_end.waivers(), indent)
+  recasting_text(plan, dead_end.recasting(), indent)
+    + waivers_text(plan, dead_end.waivers(), indent)
     + shift_text(remedies.nearest_shift(concert), indent)
+}
+
+fn recasting_text(plan: Plan, found: Recasting, indent: Size) -> Text {
+  match found {
+    :clear(overlaps) => {
+      clashes = overlaps.sum(overlap => overlap.dancers.size).with_noun("clash", "clashes")
+      paragraph("Recasting would have to clear {clashes}:", indent)
+        + overlaps.map(overlap => overlap_text(plan, overlap, indent + 2)).join("")
+    }
+    :hopeless([]) => paragraph("Recasting can't help.", indent)
+    :hopeless(rules) => paragraph("Recasting can't help, because of:", indent)
+      + rules.map(rule => paragraph("rule: {plan.rule_sentences[rule]}", indent + 2)).join("")
+  }
+}
+
+fn overlap_text(plan: Plan, overlap: Overlap, indent: Size) -> Text {
+  pieces = plan.concert.pieces
+  names = overlap.dancers.map(key => plan.dancers.get(key) else panic("every dancer has a name"))
+  name_list("{pieces[overlap.first].title} and {pieces[overlap.second].title}", names, indent)
 }
 
 fn waivers_text(plan: Plan, waivers: [Waiver], indent: Size) -> Text {

@@ -16,3 +16,28 @@ test "a rule that's typed twice isn't offered, since the other would remain" {
   expect advice_on(file).lines().filter(line => line.starts_with("Without"))
     == ["Without the rule \"B opens the show\": 1 order"]
 }
+
+test "no rule is blamed for a request that leaves no lineup by itself" {
+  file = "piece A:\npiece B:\nrule: B opens the show\nrequest Maya: A is not in the show"
+  expect advice_on(file) == "Recasting can't help.\n"
+
+  // No piece has a neighbor here, and no other position lies between two pieces.
+  pair = "piece A:\npiece B:\nintermission after 1\nrequest Maya: A is next to B"
+  expect advice_on(pair) == "Recasting can't help.\n"
+}
+
+test "long lines wrap to the page, and keep their indent" {
+  title = "Very ".repeat(20) + "Long"
+  cast = List.filled_by(30, at => "Dancer {39 - at}")
+  pieces = "piece {title}: {cast.join(", ")}\npiece B: {cast.join(", ")}"
+  clashes = write(plans.parse(pieces), none, 3)
+  expect clashes.lines()[1..6].all(line => line.starts_with("     ") and line[5] != ' ')
+  expect clashes.words()
+    .list()
+    .join(" ")
+    .contains("{title} and B: {cast.reversed().join(", ")} With")
+
+  blame = write(plans.parse("piece {title}:\nrule: {title} does not open the show"), none, 3)
+  expect blame.count("Very") == 40
+  expect (clashes + blame).lines().all(line => line.size <= 100 and line.starts_with("   "))
+}

@@ -14,6 +14,10 @@ pub fn paragraph(text: Str, indent: Size = 0) -> Text {
   lines.map(line => "{" ".repeat(indent)}{line}\n").join("")
 }
 
+pub fn name_list(heading: Str, names: [Text], indent: Size = 0) -> Text {
+  if names.is_empty() { "" } else { paragraph("{heading}: {names.sorted().join(", ")}", indent) }
+}
+
 // Returns one table if that fits the page. Otherwise each group gets its own, with the row labels,
 // and a group that's still too wide is halved until its parts fit.
 pub fn wide_table(labels: [Text], columns: [Column]) -> Text {

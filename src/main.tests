@@ -1,7 +1,7 @@
 // These tests run the real main on a simulated machine.
 import random
 import server/scenarios { CommandResult, run_command, write_file }
-import ./model_show { Show }
+import ./model_show { Show, recasting_mark }
 
 const trio = """
   piece Ash: Ana, Ben
@@ -85,6 +85,9 @@ test "each request has a verdict and a cost, and the grid meets those granted" w
     2. Noor: Birch is right before Ash
        Impossible: no order meets it, whatever happens to the other requests.
        Alone:            costs   100%, leaving 0 of 16 orders
+       Recasting would have to clear 2 clashes:
+         Ash and Birch: Ana
+         Cedar and Elm: Ben
     3. Omar: Cedar opens the second half
        Not granted: it conflicts with request 1.
        Alone:            costs  75.0%, leaving 4 of 16 orders
@@ -119,6 +122,8 @@ test "a concert with no order has no grid, and blames no request" with scenarios
     0  with time for every costume change
 
     No order works, even without requests. Change a cast, a rule or the intermission.
+    Recasting would have to clear 1 clash:
+      A and B: Ana
     With the intermission after slot 1: 2 orders
 
     """
@@ -323,8 +328,29 @@ test "the help lists the wordings, and shows a roster" with scenarios {
   })
 }
 
+// Returns a report with single spaces and a mark for each recasting, and what the marks stand for.
+fn marked(report: Str) -> (Text, List<Text>) {
+  var rest = "", recastings = List<Text>(), heading_indent: Int? = none
+  for line in report.lines() {
+    indent = line.size - line.trim_start().size
+    tidied = "{line.words().list().join(" ")}\n"
+    if tidied.starts_with("Recasting") {
+      heading_indent = indent
+      recastings.push(tidied)
+      rest += recasting_mark
+    } else if heading_indent == indent - 2 {
+      recastings[recastings.size - 1] += tidied
+    } else {
+      heading_indent = none
+      rest += tidied
+    }
+  }
+
+  (rest, recastings)
+}
+
 // Runs the command on a made-up show, compares all that it prints with the model's report, and
-// returns that report. The tests above cover the spacing.
+// returns what it printed. The tests above cover the spacing.
 fn check_made_up_show(seed: Int) -> Text {
   var rng = random.new(seed)
   var show = Show.random(edit rng)
@@ -334,9 +360,10 @@ fn check_made_up_show(seed: Int) -> Text {
   run = run_command("--samples {asked} --seed {rng.below(100)}", input: show.typed(edit rng))
   expect (run.exit_code, run.stderr) == (0, "")
 
-  printed = run.stdout.lines().map(line => "{line.words().list().join(" ")}\n").join("")
+  (printed, recastings) = marked(run.stdout)
   (report, samples) = printed.cut_text("\nSAMPLE PROGRAMS ")
   expect report == expected.report
+  for at, recasting in recastings { expect expected.recastings[at].has(recasting) }
 
   count = min(asked, expected.programs.size)
   expect (samples is none) == (count == 0)
@@ -352,7 +379,7 @@ fn check_made_up_show(seed: Int) -> Text {
     expect number == count
   }
 
-  expected.report
+  run.stdout
 }
 
 test "from the file to the samples, a report is the model's" (seed: Int) with scenarios {
@@ -373,7 +400,7 @@ test "a roster changes only the list of names under the first line" (seed: Int) 
   })
 }
 
-test "the made-up shows reach every kind of verdict and cost" with scenarios {
+test "the made-up shows reach every kind of verdict, cost and advice" with scenarios {
   set_time_limit(120s)
   with_tool(() => {
     reports = List.filled_by(200, seed => check_made_up_show(seed))
@@ -384,9 +411,13 @@ test "the made-up shows reach every kind of verdict and cost" with scenarios {
       "conflicts with request ",
       "taken together",
       "After the others",
-      "costs 0%",
+      "costs     0%",
       "In only one piece",
       "On the roster but in no piece",
+      "1 clash:",
+      "clashes:",
+      "can't help, because of:",
+      "can't help.",
       "Without the rule",
       "With the intermission",
     ] {

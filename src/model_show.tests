@@ -193,8 +193,14 @@ fn Sentence.is_true_of(self, evening: Evening) -> Bool {
   is_so != @is_negated
 }
 
-// The report up to its samples, with single spaces, and each program that may be offered.
-pub data Expected { report: Text, programs: List<Text> }
+// Stands in the report for the first part of some advice, which may have several right answers.
+pub const recasting_mark = "(recasting)\n"
+
+pub data Expected {
+  report: Text,                 // It has single spaces, and stops before the samples.
+  recastings: List<Set<Text>>,  // For each mark in the report, all that may be printed there.
+  programs: List<Text>,         // Each program that may be offered.
+}
 
 pub fn Show.expected(self) -> Expected {
   all = @evenings()
@@ -208,7 +214,7 @@ pub fn Show.expected(self) -> Expected {
 
   if possible.is_empty() {
     report += "\nNo order works, even without requests. Change a cast, a rule or the intermission.\n"
-    return Expected { report: report + @advice([]), programs: [] }
+    return Expected { report: report + @advice([]), recastings: [@recastings([])], programs: [] }
   }
 
   met = possible.map(evening => @requests.map(request => request.is_true_of(evening)))
@@ -218,21 +224,29 @@ pub fn Show.expected(self) -> Expected {
   }
 
   left = possible.filter(evening => granted.all(request => @requests[request].is_true_of(evening)))
+  var recastings = List<Set<Text>>()
   if not @requests.is_empty() {
     report += "{left.size} and with {granted.size} of {@requests.size.with_noun("request")} granted\n"
     report += "\nREQUESTS (the cost is the share of orders that a request removes)\n"
     for at, request in @requests {
       report += "{at + 1}. Maker {at}: {request.typed()}\n{outcome(met, granted, at)}"
-      if meeting(met, [at]) == 0 { report += @advice([request]) }
+      if meeting(met, [at]) == 0 {
+        report += @advice([request])
+        recastings.push(@recastings([request]))
+      }
     }
   }
 
-  Expected { report: report + @grid(left), programs: left.map(evening => listing(evening)) }
+  Expected {
+    report: report + @grid(left),
+    recastings,
+    programs: left.map(evening => listing(evening)),
+  }
 }
 
 // `asked` has the impossible request, if there is one.
 fn Show.advice(self, asked: [Sentence]) -> Text {
-  var text = ""
+  var text: Text = recasting_mark
   for at, rule in @rules {
     count = Show { ..self, rules: @rules[..at] + @rules[at + 1..] }.orders_meeting(asked)
     if count > 0 {
@@ -251,6 +265,55 @@ fn Show.advice(self, asked: [Sentence]) -> Text {
   }
 
   text + shift
+}
+
+fn Show.recastings(self, asked: [Sentence]) -> Set<Text> {
+  lineups = @lineups_meeting(asked)
+  fewest = lineups.map(evening => @clash_count(evening)).min() else return @blames(asked)
+  best = lineups.filter(evening => @clash_count(evening) == fewest)
+  heading = "Recasting would have to clear {fewest.with_noun("clash", "clashes")}:\n"
+  Set.of(best.map(evening => heading + @clash_lines(evening)))
+}
+
+fn Show.dancers_in(self, first: Str, second: Str) -> List<Text> {
+  dancers.filter(dancer => [first, second].all(item => @casts.get(item)?.has(dancer) == true))
+}
+
+fn Show.clash_count(self, evening: Evening) -> Int {
+  List.filled_by(evening.size - 1, at => @dancers_in(evening[at], evening[at + 1]).size).sum()
+}
+
+fn Show.clash_lines(self, evening: Evening) -> Text {
+  in_file = @casts.keys()
+  var text = ""
+  for at, first in in_file {
+    for second in in_file[at + 1..] {
+      both = @dancers_in(first, second)
+      if (position(evening, first) - position(evening, second)).abs() == 1 and not both.is_empty() {
+        text += "{first} and {second}: {both.join(", ")}\n"
+      }
+    }
+  }
+
+  text
+}
+
+// Tries every set of rules.
+fn Show.blames(self, asked: [Sentence]) -> Set<Text> {
+  var sets: List<List<Rule>> = [[]], blames = Set<Text>()
+  for rule in @rules { sets += sets.map(set => set + [rule]) }
+  for set in sets {
+    spared = List.filled_by(set.size, at => set[..at] + set[at + 1..])
+    if @has_lineup(set, asked) or not spared.all(rest => @has_lineup(rest, asked)) { continue }
+    lines = set.map(rule => "rule: {rule.wording()}\n").join("")
+    blames.add("Recasting can't help{if set.is_empty() { "." } else { ", because of:" }}\n{lines}")
+  }
+
+  blames
+}
+
+fn Show.has_lineup(self, rules: [Rule], asked: [Sentence]) -> Bool {
+  not Show { ..self, rules }.lineups_meeting(asked).is_empty()
 }
 
 fn Rule.wording(self) -> Text { @line.replace("\u{a0}", " ").words().list()[1..].join(" ") }

@@ -4,7 +4,7 @@ import unicode
 import ./advice
 import ./concert { Concert }
 import ./costs
-import ./layout { Column, paragraph }
+import ./layout { Column, name_list }
 import ./meaning { is_square, leaves_time_to_change, meets, order_count, works }
 import ./orders { Orders }
 import ./plan { Plan, keeps_to_roster }
@@ -143,10 +143,6 @@ fn names_to_check(plan: Plan) -> Text {
     uncast = plan.roster.filter((key, _) => not plan.dancers.has(key))
     name_list("On the roster but in no piece", uncast.values())
   }
-}
-
-fn name_list(heading: Str, names: [Text]) -> Text {
-  if names.is_empty() { "" } else { paragraph("{heading}: {names.sorted().join(", ")}") }
 }
 
 fn counts_before_requests(concert: Concert, possible: Int) -> List<(Int, Text)> {
