@@ -3,15 +3,32 @@ import ./concert { Condition }
 import ./layout { name_list, paragraph }
 import ./plan { Plan }
 import ./recasting { Overlap }
-import ./remedies { DeadEnd, Recasting, Shift, Waiver }
+import ./remedies {
+  DeadEnd, Recasting, Shift, Waiver, are_waivers, is_nearest_shift, is_right_recasting,
+}
 
 // The conditions are the rules, and the request if there is one.
 pub fn write(plan: Plan, request: Condition?, indent: Size) -> Text {
-  concert = if request is some(wish) { plan.concert.with_rules([wish]) } else { plan.concert }
-  dead_end = DeadEnd { concert, rule_count: plan.concert.rules.size }
+  spec stuck = DeadEnd.of(plan.concert, request)
+
+  // Each part is worded once, and is the right one for this concert and request.
+  claim recasting_text.calls.size == 1
+    and waivers_text.calls.size == 1
+    and shift_text.calls.size == 1
+  claim before recasting_text(named, found, _) {
+    identical(named, plan) and is_right_recasting(stuck, found)
+  }
+
+  claim before waivers_text(named, waivers, _) {
+    identical(named, plan) and are_waivers(stuck.concert, 0, plan.concert.rules.size, waivers)
+  }
+
+  claim before shift_text(shift, _) { is_nearest_shift(stuck.concert, shift) }
+
+  dead_end = DeadEnd.of(plan.concert, request)
   recasting_text(plan, dead_end.recasting(), indent)
     + waivers_text(plan, dead_end.waivers(), indent)
-    + shift_text(remedies.nearest_shift(concert), indent)
+    + shift_text(remedies.nearest_shift(dead_end.concert), indent)
 }
 
 fn recasting_text(plan: Plan, found: Recasting, indent: Size) -> Text {

@@ -45,6 +45,15 @@ pub fn write(plan: Plan, ruling: Ruling, possible: Int, left: Int) -> Text {
       }
   }
 
+  // Each impossible request is followed by advice on itself, and no other request is.
+  claim advice.write.calls.size == ruling.outcomes.count(outcome => outcome.verdict is :impossible)
+  claim before advice.write(advised, wish, _) {
+    identical(advised, plan)
+      and last entry(_, request, verdict, _, _) returned _
+      and verdict is :impossible
+      and wish == request.condition
+  }
+
   proof requests.with_no_requests(plan.concert, wishes)
   var text = "\nREQUESTS (the cost is the share of orders that a request removes)\n"
   for index, request in plan.requests {

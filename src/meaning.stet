@@ -2,7 +2,7 @@
 // are never run, and call none of the program's code.
 import ./concert { Concert, Condition, Place, Relation }
 
-part proofs/meaning, proofs/cells
+part proofs/meaning, proofs/cells, proofs/lineups
 
 pub spec fn works(concert: Concert, order: [Int]) -> Bool {
   order.size == concert.pieces.size and works_so_far(concert, order)
@@ -55,6 +55,8 @@ pub spec fn meets(concert: Concert, order: [Int], condition: Condition) -> Bool 
 
 // Whether a slot is one that the place names. Halves are where the intermission puts them.
 pub spec fn is_in_place(concert: Concert, slot: Int, place: Place) -> Bool {
+  opaque
+
   has_halves = concert.intermission is not none
   match place {
     :slots(first, last) => first <= slot <= last
@@ -84,6 +86,33 @@ pub spec fn slots_relate(concert: Concert, slot: Int, relation: Relation, other:
 
 pub spec fn back_to_back(concert: Concert, first: Int, second: Int) -> Bool {
   second == first + 1 and concert.intermission != second
+}
+
+// It has each piece once, and keeps the rules, whatever the casts.
+pub spec fn keeps_rules(concert: Concert, lineup: [Int]) -> Bool {
+  is_lineup(concert, lineup) and every rule in concert.rules { meets(concert, lineup, rule) }
+}
+
+pub spec fn is_lineup(concert: Concert, lineup: [Int]) -> Bool {
+  lineup.size == concert.pieces.size and has_no_repeat(concert, lineup)
+}
+
+// A clash is one dancer in two consecutive pieces with no intermission between them.
+pub spec fn clash_count(concert: Concert, lineup: [Int]) -> Int {
+  slot = lineup.size - 1
+  if slot <= 0 { return 0 }
+  earlier = clash_count(concert, lineup[..slot])
+  if concert.intermission == slot { return earlier }
+  earlier + shared_count(concert, lineup[slot - 1], lineup[slot])
+}
+
+pub spec fn shared_count(concert: Concert, first: Int, second: Int) -> Int {
+  if not (0 <= first < concert.pieces.size and 0 <= second < concert.pieces.size) { return 0 }
+  concert.pieces[second].cast.keys().count(dancer => concert.pieces[first].cast.has(dancer))
+}
+
+pub spec fn dances_in(concert: Concert, dancer: Text, piece: Int) -> Bool {
+  0 <= piece < concert.pieces.size and concert.pieces[piece].cast.has(dancer)
 }
 
 // Every way to fill `length` slots from `pieces` pieces, even those that use a piece twice.

@@ -1,7 +1,7 @@
 // Decides which piece may run next, from the set of pieces that have run and the last of them. The
 // casts and the rules are worked out into sets once, since counting asks millions of times.
 import ./concert { Concert, max_pieces }
-import ./meaning { back_to_back, has_no_repeat, meets, works_so_far }
+import ./meaning { back_to_back, has_no_repeat, is_in_place, meets, works_so_far }
 import ./piece_set { PieceSet }
 
 part proofs/moves
@@ -101,4 +101,11 @@ pub proof fn choices_are_exact(moves: Moves, start: [Int], next: Int) {
   set_of_order(moves.concert, start)
   choices_by_pairs(moves, set_of(start), last_of(start), next)
   extends_by_pairs(moves.concert, start, next)
+
+  // The pieces that have run are those in the start's slots, and only its last can be adjacent.
+  prove every slot in 0..start.size {
+    set_of(start).has(start[slot])
+      and back_to_back(moves.concert, slot, start.size)
+        == (start[slot] == last_of(start) and moves.intermission != start.size)
+  }
 }

@@ -93,6 +93,12 @@ pub fn write(plan: Plan, sampling: Sampling, add: fn([u8]) fails io.Error) {
     grid called and programs.write called and (plan.requests.is_empty() or costs.write called)
   }
 
+  // Then it gives advice on this concert's rules alone.
+  claim if succeeds and order_count(plan.concert) == 0 { advice.write called }
+  claim before advice.write(advised, request, _) {
+    identical(advised, plan) and (request is none) == (order_count(plan.concert) == 0)
+  }
+
   concert = plan.concert
   possible = orders.count(concert)
   var counts = counts_before_requests(concert, possible)

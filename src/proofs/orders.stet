@@ -1,11 +1,11 @@
 // Shows that the table of endings holds the counts that `meaning` defines.
 part of orders
 
-spec fn is_state(moves: Moves, done: PieceSet, last: Int) -> Bool {
+pub spec fn is_state(moves: Moves, done: PieceSet, last: Int) -> Bool {
   done.bits < 1 << moves.size() and 0 <= last < moves.size() and (done.bits == 0 or done.has(last))
 }
 
-spec fn may_move(moves: Moves, done: PieceSet, last: Int, next: Int) -> Bool {
+pub spec fn may_move(moves: Moves, done: PieceSet, last: Int, next: Int) -> Bool {
   is_state(moves, done, last) and 0 <= next < moves.size() and moves.choices(done, last).has(next)
 }
 
@@ -50,14 +50,14 @@ proof fn sum_of_choices(moves: Moves, done: PieceSet, last: Int, onward: ByPiece
   if limit > 0 { sum_of_choices(moves, done, last, onward, limit - 1) }
 }
 
-proof fn start_is_a_state(moves: Moves, start: [Int]) {
+pub proof fn start_is_a_state(moves: Moves, start: [Int]) {
   require works_so_far(moves.concert, start)
   claim is_state(moves, set_of(start), last_of(start)) and set_of(start).size() == start.size
 
   set_of_order(moves.concert, start)
 }
 
-proof fn one_more(moves: Moves, start: [Int], next: Int) {
+pub proof fn one_more(moves: Moves, start: [Int], next: Int) {
   require works_so_far(moves.concert, start), start.size < moves.size(), 0 <= next < moves.size()
   claim may_move(moves, set_of(start), last_of(start), next)
     == works_so_far(moves.concert, start + [next])

@@ -70,7 +70,7 @@ pub proof fn more_leave_fewer(concert: Concert, wishes: [Condition], few: [Int],
   }
 }
 
-proof fn none_suits(concert: Concert, wishes: [Condition], chosen: [Int], order: [Int]) {
+pub proof fn none_suits(concert: Concert, wishes: [Condition], chosen: [Int], order: [Int]) {
   claim if orders_with(concert, wishes, chosen) == 0 { not suits(concert, wishes, chosen, order) }
 
   if works(concert, order) { meaning.is_a_lineup(concert.pieces.size, order) }
