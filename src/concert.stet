@@ -87,6 +87,7 @@ fn Condition.lets_take(self, concert: Concert, piece: Int, slot: Int) -> Bool {
   is_there = match @place {
     :slots(first, last) => first <= slot <= last
     :opens(section) => concert.bounds(section) is some((start, _)) and slot == start
+    // The first test keeps the sum from overflowing, which the proof of the choices needs.
     :closes(section) => concert.bounds(section) is some((_, end)) and slot < end and slot + 1 == end
     :within(section) => concert.bounds(section) is some((start, end)) and start <= slot < end
     :relative(_, _) => return true

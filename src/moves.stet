@@ -1,7 +1,7 @@
 // Decides which piece may run next, from the set of pieces that have run and the last of them. The
 // casts and the rules are worked out into sets once, since counting asks millions of times.
 import ./concert { Concert, max_pieces }
-import ./meaning { back_to_back, has_no_repeat, is_in_place, meets, works_so_far }
+import ./meaning { back_to_back, has_no_repeat, meets, works_so_far }
 import ./piece_set { PieceSet }
 
 part proofs/moves

@@ -75,12 +75,9 @@ pub fn fewest_clashes(concert: Concert) -> List<Overlap>? {
   var overlaps = overlaps_in(concert, lineup)
   spec found = overlaps
   overlaps.sort_by(overlap => (overlap.first, overlap.second))
-  prove clashes_listed(overlaps) == clashes_listed(found)
-  prove every overlap in found { overlaps.has(overlap) }
   prove every recast: Concert {
     if is_recast(concert, overlaps, recast) { order_count(recast) > 0 }
   } by {
-    prove is_recast(concert, found, recast)
     recasting_works(concert, lineup, found, recast)
   }
 
@@ -94,9 +91,6 @@ fn overlaps_in(concert: Concert, lineup: [Int]) -> List<Overlap> {
 
   var overlaps = List<Overlap>()
   for slot in 1..lineup.size {
-    invariant clashes_listed(overlaps) == clash_count(concert, lineup[..slot])
-    invariant every done in 1..slot { is_listed(concert, lineup, done, overlaps) }
-
     if concert.intermission == slot { continue }
     (earlier, later) = (lineup[slot - 1], lineup[slot])
     dancers = in_both(concert, earlier, later)
@@ -180,6 +174,7 @@ fn Search.endings(self) -> List<ByPiece> {
 
   var endings = List<ByPiece>.filled(1 << @moves.size(), [none; max_pieces])
   for bits in reverse 0..endings.size {
+    // Adding a piece to a set makes its bits larger, so each set needs only those already done.
     invariant are_known(self, endings, bits)
 
     endings[bits] = @endings_from(endings, PieceSet.of(bits))

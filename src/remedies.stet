@@ -120,23 +120,11 @@ fn DeadEnd.blamed_rules(self) -> List<Int> {
   bare = Concert { ..@concert.without_casts(), rules: [] }
   conditions = List.filled_by(@concert.rules.size, index => index)
   (rules, request) = (conditions[..@rule_count], conditions[@rule_count..])
-  prove every index in 0..conditions.size {
-    conditions[index] == index
-      and if index < @rule_count {
-        rules[index] == index
-      } else {
-        request[index - @rule_count] == index
-      }
-  }
 
   prove stands_for(self, bare, request)
-  proof counts_lineups(self, bare, request, rules)
   prove not leaves_a_lineup(self, rules)
   blamed = requests.find_rivals(bare, @concert.rules, rules, request)
   proof counts_lineups(self, bare, request, blamed)
-  prove every spared in blamed { leaves_a_lineup(self, apart_from(spared, blamed)) } by {
-    counts_lineups(self, bare, request, apart_from(spared, blamed))
-  }
 
   blamed
 }
@@ -159,8 +147,6 @@ fn waivers_among(concert: Concert, start: Int, end: Int) -> List<Waiver> {
   prove every rule in start..end { orders_without(concert, rule) <= count } by {
     fewer_rules_leave_more(concert, eased, start, end, rule)
   }
-
-  prove if end - start == 1 { orders_without(concert, start) == count }
 
   if count == 0 { return [] }
   if end - start == 1 { return [Waiver { rule: start, orders: count }] }

@@ -49,15 +49,6 @@ proof fn choices_by_pairs(moves: Moves, done: PieceSet, last: Int, next: Int) {
   prove come_later(moves.concert, distant, moves.may_come_later[distant.bits])
 }
 
-proof fn takes_by_place(concert: Concert, piece: Int, slot: Int) {
-  require 0 <= piece < concert.pieces.size, 0 <= slot < concert.pieces.size
-  claim concert.may_take(piece, slot) == every rule in concert.rules {
-    rule.place is :relative(_, _)
-      or rule.piece != piece
-      or is_in_place(concert, slot, rule.place) == rule.is_wanted
-  }
-}
-
 proof fn extends_by_pairs(concert: Concert, start: [Int], next: Int) {
   require works_so_far(concert, start), start.size < concert.pieces.size
   require 0 <= next < concert.pieces.size
@@ -65,6 +56,4 @@ proof fn extends_by_pairs(concert: Concert, start: [Int], next: Int) {
     == (not start.has(next) and concert.may_take(next, start.size) and every slot in 0..start.size {
       concert.may_precede(start[slot], next, back_to_back(concert, slot, start.size))
     })
-
-  takes_by_place(concert, next, start.size)
 }

@@ -71,7 +71,6 @@ proof fn one_more_piece(search: Search, start: [Int], next: Int) {
 
   orders.start_is_a_state(search.moves, start)
   orders.one_more(search.moves, start, next)
-  prove (start + [next])[..start.size] == start
 }
 
 proof fn starts_are_no_worse(search: Search, lineup: [Int], length: Int) {
@@ -81,17 +80,13 @@ proof fn starts_are_no_worse(search: Search, lineup: [Int], length: Int) {
     and fewest <= clash_count(search.concert, lineup)
 
   spec start = lineup[..length]
-  meaning.starts_work(search.moves.concert, lineup, length)
   orders.start_is_a_state(search.moves, start)
   if length < lineup.size {
     spec next = lineup[length]
-    prove lineup[..length + 1] == start + [next]
     starts_are_no_worse(search, lineup, length + 1)
     meaning.starts_work(search.moves.concert, lineup, length + 1)
     one_more_piece(search, start, next)
     no_move_is_better(search, set_of(start), last_of(start), next, search.moves.size())
-  } else {
-    prove start == lineup
   }
 }
 
@@ -100,7 +95,6 @@ proof fn none_has_fewer(search: Search, lineup: [Int]) {
   claim fewest_of(search, PieceSet {}, 0) is some(fewest)
     and fewest <= clash_count(search.concert, lineup)
 
-  meaning.works_without_casts(search.concert, search.moves.concert, lineup)
   starts_are_no_worse(search, lineup, 0)
 }
 
@@ -124,7 +118,5 @@ proof fn recasting_works(concert: Concert, lineup: [Int], overlaps: [Overlap], r
   require every slot in 1..lineup.size { is_listed(concert, lineup, slot, overlaps) }
   claim order_count(recast) > 0
 
-  meaning.casts_are_ignored(concert, recast, lineup)
-  prove meaning.leaves_time_to_change(recast, lineup)
   meaning.one_is_counted(recast, lineup)
 }

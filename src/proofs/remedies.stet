@@ -29,15 +29,7 @@ proof fn counts_lineups(dead_end: DeadEnd, bare: Concert, request: [Int], chosen
 
   prove every lineup in lineups(bare.pieces.size, bare.pieces.size) {
     if suits(bare, conditions, chosen + request, lineup) { leaves_a_lineup(dead_end, chosen) }
-  } by {
-    suits_when_kept(dead_end, bare, request, chosen, lineup)
-    one_is_enough(dead_end, chosen, lineup)
   }
-}
-
-proof fn one_is_enough(dead_end: DeadEnd, chosen: [Int], lineup: [Int]) {
-  require keeps_chosen(dead_end, chosen, lineup)
-  claim leaves_a_lineup(dead_end, chosen)
 }
 
 proof fn suits_when_kept(
@@ -50,9 +42,6 @@ proof fn suits_when_kept(
   require stands_for(dead_end, bare, request)
   claim suits(bare, dead_end.concert.rules, chosen + request, lineup)
     == keeps_chosen(dead_end, chosen, lineup)
-
-  meaning.casts_are_ignored(dead_end.concert, bare, lineup)
-  prove works(bare, lineup) == is_lineup(dead_end.concert, lineup)
 }
 
 proof fn fewer_rules_leave_more(concert: Concert, eased: Concert, start: Int, end: Int, rule: Int) {
@@ -62,7 +51,6 @@ proof fn fewer_rules_leave_more(concert: Concert, eased: Concert, start: Int, en
   claim orders_without(concert, rule) <= order_count(eased)
 
   spec stricter = Concert { ..concert, rules: concert.rules.without(rule) }
-  prove every kept in eased.rules { stricter.rules.has(kept) }
   prove every order in lineups(concert.pieces.size, concert.pieces.size) {
     if works(stricter, order) { works(eased, order) }
   } by {
