@@ -4,6 +4,7 @@ import math
 import os
 import random
 import re
+import resource
 import signal
 import subprocess
 from pathlib import Path
@@ -147,6 +148,58 @@ def test_large_roster():
     assert " ".join(listed) == "On the roster but in no piece: " + ", ".join(sorted(uncast))
 
 
+def test_example_advice():
+    before = resource.getrusage(resource.RUSAGE_CHILDREN)
+    report = run(EXAMPLE.read_text())
+    after = resource.getrusage(resource.RUSAGE_CHILDREN)
+    assert after.ru_utime + after.ru_stime - before.ru_utime - before.ru_stime < 3
+    assert section(report, "REQUESTS").endswith(
+        " orders\n   Recasting would have to clear 1 clash:\n     Static and All Together Now: Ben"
+    )
+
+
+def test_recasting_large_casts():
+    """Takes each listed dancer out of one of her two pieces, and runs the command again."""
+    rng = random.Random(2)
+    company = [f"D{dancer}" for dancer in range(4000)]
+    casts = {f"P{piece}": set(rng.sample(company, 500)) for piece in range(16)}
+
+    def typed():
+        pieces = [f"piece {title}: {', '.join(sorted(cast))}\n" for title, cast in casts.items()]
+        return "".join(pieces) + "intermission after 8\nrule: P3 opens the second half\n"
+
+    report = run(typed())
+    assert max(map(len, report.splitlines())) <= 100
+    count, listed = re.search(r"(?s)clear (\S+) clashes:(.*)", report).groups()
+    pairs = re.findall(r"(P\d+) and (P\d+): ([^P]*)", " ".join(listed.split()))
+    clashes = []
+    for first, second, names in pairs:
+        assert names.strip().split(", ") == sorted(casts[first] & casts[second])
+        clashes += [(dancer, first, second) for dancer in names.strip().split(", ")]
+
+    assert len(pairs) == 14 and len(clashes) == number(count)
+    for dancer, *pieces in clashes:
+        casts[rng.choice(pieces)].discard(dancer)
+    assert total_of(run(typed())) > 0
+
+
+def test_advice_among_many_rules():
+    """Makes each change that's offered in the file, and compares the count that it leaves."""
+    harmless = "".join(f"rule: P{piece} is not in slot {piece + 1}\n" for piece in range(16)) * 20
+    blamed = ["P0 closes the first half", "P1 is after P0", "P1 is in slots 1 to 6"]
+    text = SOLOS + harmless + "".join(f"rule: {rule}\n{harmless}" for rule in blamed)
+
+    def orders_with(old, new):
+        return f"{total_of(run(text.replace(old, new))):,} orders"
+
+    assert run(text).split("or the intermission.\n")[1].splitlines() == [
+        "Recasting can't help, because of:",
+        *[f"  rule: {rule}" for rule in blamed],
+        *[f'Without the rule "{rule}": ' + orders_with(f"rule: {rule}", "") for rule in blamed],
+        "With the intermission after slot 5: " + orders_with("after 8", "after 5"),
+    ]
+
+
 def test_lost_output():
     with open("/dev/full", "w") as full:
         done = subprocess.run([PROGRAM, EXAMPLE], stdout=full, stderr=subprocess.PIPE, text=True)
@@ -167,5 +220,8 @@ test_cost_after_the_others()
 test_the_most_orders()
 test_large_casts_and_many_requests()
 test_large_roster()
+test_example_advice()
+test_recasting_large_casts()
+test_advice_among_many_rules()
 test_lost_output()
 test_closed_pipe()
