@@ -2,16 +2,17 @@
 
 Counts the running orders of a dance concert, of up to sixteen pieces, in which nobody dances twice
 in a row without a break. It prints what each choreographer's request costs, a grid of how many
-orders put each piece in each slot, and sample programs.
+orders put each piece in each slot, and sample programs. When nothing works, it says what to change.
 
     stet build                                        # writes tmp/main
     tmp/main examples/small.txt
     tmp/main examples/spring.txt --samples 5 --seed 2
 
 With no file, it reads standard input. `--samples` sets the number of sample programs (3), and
-another `--seed` draws other ones. The sixteen pieces of spring.txt take about half a second, and
-each further request adds about a twentieth. One that many others block together can add half a
-second, to find out which they are.
+another `--seed` draws other ones. The sixteen pieces of spring.txt take under a second, and each
+further request adds about a twentieth. One that many others block together can add half a second,
+to find out which they are. Advice takes about as long each time it's given, or a second or two if
+many rules are to blame together.
 
 ## The concert's file
 This is examples/small.txt. Lines may come in any order, and one that starts with `#` is a comment.
@@ -91,13 +92,43 @@ orders that meet the other granted requests. Withdrawing it needn't give those o
 request that it blocked may then be granted. To see what that would leave, put a `#` before its
 line and run the command again.
 
+### Advice
+When no order works, or a request is impossible, the report says what to change. The **conditions**
+are then the rules, and that request if there is one. Other requests play no part. The advice has up
+to three parts, and **each change that it gives is enough alone.**
+
+    Recasting would have to clear 3 clashes:
+      Tidal and Salt: Ana, Ben
+      Ember and Hush: Dev
+    Without the rule "Hush is not next to Static": 12 orders
+    With the intermission after slot 2: 8 orders
+
+1. **Recasting.** A *lineup* is any arrangement of all the pieces, whatever their casts. A *clash*
+   is one dancer in two consecutive pieces with no intermission between them. The report lists the
+   clashes of a lineup that keeps the conditions with the fewest. Take every listed dancer out of
+   either piece on her line, and an order works. Other lists may be just as short.
+
+   If no lineup keeps the conditions, it says `Recasting can't help, because of:` and names rules
+   that together leave none. It names one such set, and there may be others. A plain
+   `Recasting can't help.` means that the request leaves no lineup even with no rules.
+2. **Rules.** There's a line for each rule whose removal alone would leave an order.
+3. **The intermission.** If another position would leave an order, this is the nearest, or the
+   earlier of two. Sentences about a half follow the intermission, while slot numbers stay. A show
+   that has none is offered one as near to its middle as will work.
+
+The counts are of the orders that would work and keep the remaining conditions. **A request that
+becomes possible may still lose to an earlier one,** so make the change and run the command again.
+A request that's only not granted gets no advice.
+
+### Exit codes
 The exit code is 0 for a report, even one that finds no order, 2 for a mistake in the file or the
 options, and 3 if the report couldn't be written. A closed pipe, as with `| head`, ends it quietly
 by SIGPIPE, which a shell shows as 141.
 
 ## What's proved, and what's tested
 These are proved for every concert, once its file has been read. src/meaning.stet defines an order
-that works, and counts them by trying every lineup. src/requests.stet does the same for requests.
+that works, and counts them by trying every lineup. src/requests.stet does the same for requests,
+and src/recasting.stet and src/remedies.stet for advice.
 - With a roster, there's a report only if every dancer in every cast is on it.
 - No sample order puts a dancer in consecutive pieces unless the intermission separates them. Each
   has every piece once, and keeps every rule and every granted request. There are as many samples
@@ -114,21 +145,34 @@ that works, and counts them by trying every lineup. src/requests.stet does the s
 - Each request is listed once, in order, with its own verdict. The two counts in each of its costs,
   "alone" and "after the others", are exact.
 - A cost is rounded to the nearest tenth of a percent, but to 0% or 100% only when that's exact.
+- There's advice when no order works, and otherwise only on requests that are impossible.
+- Taking each listed dancer out of either piece on her line leaves an order that keeps the
+  conditions. No lineup that keeps them has fewer clashes than are listed.
+- Recasting is said not to help when no lineup keeps the conditions, and only then. The rules that
+  are blamed leave none, with the request if there is one, and without any one of them the rest
+  would leave one.
+- The rules that could go are all those whose removal alone leaves an order, in the file's order.
+  The intermission is the nearest that leaves one, or the earlier of two, and is offered whenever
+  there is one. Each of their counts is exact.
+- All that's said above of the counts, verdicts, grid and samples holds with advice or without.
 
 The proofs start from the roster, pieces, casts and conditions that were read, and stop where the
-numbers, verdicts and orders are handed over to be worded. These are only tested:
+numbers, verdicts, orders and advice are handed over to be worded. These are only tested:
 - Reading the file, which includes matching up dancers' names, and that no line is ignored.
 - That a roster which has every dancer is accepted, and changes no count, verdict, grid or sample.
   Also which name is reported when some aren't on it.
 - Wording the report: writing out each number, verdict and title, and putting it in its place. Also
   its opening summary, and the count "in all".
-- Which requests a refusal names, when several sets of them would do.
+- Which requests a refusal names, or which rules are blamed, when several sets of them would do.
+- That each impossible request is followed by its own advice, with clashes and blamed rules in order
+  and names spelled as in the casts, and that the seed doesn't affect it.
 - The samples are all different, and any order that works can be drawn.
 
 To test those together, src/model_show.tests makes up producers' files of up to six pieces, and
 works out their reports by listing every order. All that the command prints has to match, apart from
-spacing and which samples are drawn. test/full_size.py checks the built program's grid, samples and
-costs "after the others" at sixteen pieces.
+spacing, which samples are drawn and which of several right recastings is given. test/full_size.py
+checks the built program's grid, samples and costs "after the others" at sixteen pieces. It also
+follows the advice there, and runs the command again.
 
 That no count overflows is checked at run time.
 

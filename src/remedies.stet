@@ -13,7 +13,7 @@ pub data DeadEnd { concert: Concert, rule_count: Int } where 0 <= rule_count <= 
 
 pub type Recasting =
   | clear(List<Overlap>)
-  | hopeless(blamed_rules: List<Int>)  // With no rules, the request leaves no lineup by itself.
+  | hopeless(blamed_rules: List<Int>)  // None is blamed if the request alone leaves no lineup.
 
 // A rule to drop, and the number of orders that this leaves.
 pub data Waiver { rule: Int, orders: Int }
