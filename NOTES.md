@@ -8,7 +8,8 @@ None.
 2. Every offered order has each piece once, and keeps every rule and every granted request.
 3. A count is exact: no order that works is left out, and none is counted twice.
 4. A request is declared impossible only when it leaves zero orders.
-5. Every row and column of the grid sums to the total count.
+5. Every row and column of the grid sums to the total count. With `--percent`, the cells of each,
+   as they're printed, sum to 100%.
 6. No line of the producer's file is ignored or guessed at. One that isn't understood is an error.
 7. A request is granted whenever it leaves an order together with the earlier granted ones.
 8. A refusal names only granted requests that block it together, and none that needn't be named.
@@ -20,6 +21,9 @@ None.
 13. No lineup that keeps the conditions has fewer clashes than are listed, and "Recasting can't
     help" is said only when no lineup keeps them.
 14. Advice changes no count, verdict, grid or sample.
+15. Each percentage in the grid is less than one point from the exact share, and a cell is `-`
+    exactly when its count is zero.
+16. `--percent` changes nothing in the report but the grid and its heading.
 
 ## Other rules
 - A title with a comma needs no quotes. One with a colon does.
@@ -72,3 +76,6 @@ None.
 - Every order that works is equally likely as a sample. If there are fewer than were asked for, all
   are printed. The same file and seed give the same samples.
 - A grid that's wider than 100 columns is split at the intermission, and then in halves.
+- A percentage in the grid is rounded up or down as rule 5 needs, and not always to the nearer. So
+  equal counts may be shown a point apart, and `0%` and `100%` needn't be exact. The seed doesn't
+  affect which way a cell goes.
