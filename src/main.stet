@@ -1,4 +1,4 @@
-// running-orders [--samples N] [--seed N] [FILE]
+// running-orders [--samples N] [--seed N] [--percent] [FILE]
 //
 // Reads a concert from a file or standard input, and prints the report on its running orders.
 import cli
@@ -27,6 +27,7 @@ data Options {
   file: cli.File?,
   samples: Samples = 3,  // how many sample programs to print
   seed: Int = 1,         // another number draws other samples
+  percent: Bool,         // print the grid in whole percentages instead of counts
 }
 
 type Samples = Int where it >= 0, "can't be negative"
@@ -52,7 +53,8 @@ fn main() -> u8 {
   }
 
   sampling = Sampling { count: options.samples, seed: options.seed }
-  io.with_stdout(add => report.write(given, sampling, add)) catch e {
+  unit: report.Unit = if options.percent { :percent } else { :count }
+  io.with_stdout(add => report.write(given, sampling, unit, add)) catch e {
     return io.report(3, "running-orders: the report is incomplete: {e}")
   }
 

@@ -7,11 +7,18 @@ import ./costs
 import ./layout { Column, name_list }
 import ./meaning { is_square, leaves_time_to_change, meets, order_count, works }
 import ./orders { Orders }
+import ./percentages
 import ./plan { Plan, keeps_to_roster }
 import ./programs { Sampling }
 import ./requests { cell_with, orders_with }
 
-pub fn write(plan: Plan, sampling: Sampling, add: fn([u8]) fails io.Error) {
+// What the grid is printed in.
+pub table Unit | heading: Str {
+  count        | "ORDERS WITH EACH PIECE IN EACH SLOT"
+  percent      | "SHARE OF ORDERS WITH EACH PIECE IN EACH SLOT"
+}
+
+pub fn write(plan: Plan, sampling: Sampling, unit: Unit, add: fn([u8]) fails io.Error) {
   // With a roster, there's a report only if every name in every cast is on it.
   proved require keeps_to_roster(plan.concert.pieces, plan.roster)
 
@@ -51,7 +58,7 @@ pub fn write(plan: Plan, sampling: Sampling, add: fn([u8]) fails io.Error) {
 
   // The grid is that of the orders which meet the granted requests, and every row and column sums
   // to the number of those.
-  claim before grid(concert, rows) {
+  claim before grid(concert, rows, _, _) {
     identical(concert, plan.concert)
       and is_square(rows, concert.pieces.size)
       and any requests.decide(_, _) returned ruling {
@@ -123,7 +130,13 @@ pub fn write(plan: Plan, sampling: Sampling, add: fn([u8]) fails io.Error) {
 
   add(count_table(counts))
   if not plan.requests.is_empty() { add(costs.write(plan, ruling, possible, counted.total())) }
-  add(grid(concert, counted.grid()))
+  cells = counted.grid()
+  numbers = match unit {
+    :count => copy cells
+    :percent => percentages.of(cells, counted.total())
+  }
+
+  add(grid(concert, cells, unit, numbers))
   programs.write(concert, counted, sampling, add)
 }
 
@@ -176,19 +189,31 @@ fn count_table(counts: [(Int, Text)]) -> Text {
   "\nORDERS\n" + unicode.format_table(rows, [:right, :left])
 }
 
-// The totals are added up from the cells, so that a reader can check them against the count.
-fn grid(concert: Concert, rows: [List<Int>]) -> Text {
-  var columns = List.filled_by(rows.size, slot => Column {
-    cells: with_total("Slot {slot + 1}", rows.map(row => row[slot])),
-    starts_group: concert.intermission == slot,
-  })
+// `numbers` are the counts in the chosen unit. The totals are added up from the cells, so that a
+// reader can check them against the count.
+fn grid(concert: Concert, counts: [List<Int>], unit: Unit, numbers: [List<Int>]) -> Text {
+  var columns = List<Column>()
+  for slot in 0..counts.size {
+    var cells: List<Text> = ["Slot {slot + 1}"]
+    for piece, row in counts { cells.push(cell_text(unit, row[slot], numbers[piece][slot])) }
+    cells.push(unit.text(numbers.sum(row => row[slot])))
+    columns.push(Column { cells, starts_group: concert.intermission == slot })
+  }
 
-  row_totals = rows.map(row => row.sum().with_commas())
+  row_totals = numbers.map(row => unit.text(row.sum()))
   columns.push(Column { cells: ["Total"] + row_totals + [""] })
   labels = ["Piece"] + concert.pieces.map(piece => piece.title) + ["Total"]
-  "\nORDERS WITH EACH PIECE IN EACH SLOT\n" + layout.wide_table(labels, columns)
+  "\n{unit.heading}\n" + layout.wide_table(labels, columns)
 }
 
-fn with_total(heading: Text, numbers: [Int]) -> List<Text> {
-  [heading] + numbers.map(number => number.with_commas()) + [numbers.sum().with_commas()]
+// A rare cell may round to 0%, so one that never happens has its own mark.
+fn cell_text(unit: Unit, count: Int, number: Int) -> Text {
+  if unit is :percent and count == 0 { "-" } else { unit.text(number) }
+}
+
+fn Unit.text(self, number: Int) -> Text {
+  match self {
+    :count => number.with_commas()
+    :percent => "{number}%"
+  }
 }
