@@ -927,6 +927,66 @@ test "a roster changes only the list of names under the first line" (seed: Int) 
   })
 }
 
+// Checks a grid of percentages against the grid of counts, which the model has checked.
+fn check_shares(shares: Str, counts: Str) {
+  share_lines = shares.lines().map(line => line.words().list())
+  count_lines = counts.lines().map(line => line.words().list())
+  expect share_lines.size == count_lines.size and share_lines[0] == count_lines[0]
+
+  size = count_lines.size - 2
+  total = count_lines[size + 1][1].to_int() else panic("{counts}")
+  var column_sums = List.filled(size, 0)
+  for line in 1..=size {
+    title_size = count_lines[line].size - size - 1
+    expect share_lines[line][..title_size] == count_lines[line][..title_size]
+    expect share_lines[line][title_size + size..] == ["100%"]
+    var row_sum = 0
+    for slot in 0..size {
+      cell = share_lines[line][title_size + slot]
+      count = count_lines[line][title_size + slot].to_int() else panic("{counts}")
+      expect (cell == "-") == (count == 0)
+      if cell == "-" { continue }
+      percent = cell.strip_suffix("%")?.parse_digits(10) else panic("{shares}")
+      expect (percent * total - 100 * count).abs() < total
+      row_sum += percent
+      column_sums[slot] += percent
+    }
+
+    expect row_sum == 100
+  }
+
+  expect column_sums.all(sum => sum == 100)
+  expect share_lines[size + 1].join(" ") == "Total{" 100%".repeat(size)}"
+}
+
+// Returns what's before a report's grid, the grid without its heading, and what's after it.
+fn cut_at_grid(report: Str, heading: Str) -> (Str, Str?, Str?) {
+  (start, some(rest)) = report.cut_text("\n\n{heading}\n") else return (report, none, none)
+  (grid, samples) = rest.cut_text("\nSAMPLE PROGRAMS ")
+  (start, grid, samples)
+}
+
+test "--percent changes only the grid, which adds up and ignores the seed" (seed: Int)
+    with scenarios {
+  var rng = random.new(seed)
+  input = Show.random(edit rng).typed(edit rng)
+  with_tool(() => {
+    runs = ["--seed {seed}", "--seed {seed} --percent", "--percent"].map(
+      options => run_command(options, input: input)
+    )
+    expect runs.all(run => run.exit_code == 0 and run.stderr == "")
+
+    heading = "ORDERS WITH EACH PIECE IN EACH SLOT"
+    (start, counts, samples) = cut_at_grid(runs[0].stdout, heading)
+    (percent_start, shares, percent_samples) = cut_at_grid(runs[1].stdout, "SHARE OF {heading}")
+    expect (percent_start, percent_samples) == (start, samples)
+    expect cut_at_grid(runs[2].stdout, "SHARE OF {heading}").1 == shares
+    if counts is some(grid) {
+      check_shares(shares else panic("there's no grid of shares"), grid)
+    }
+  })
+}
+
 test "the made-up shows reach every kind of verdict, cost and advice" with scenarios {
   set_time_limit(120s)
   with_tool(() => {

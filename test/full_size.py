@@ -33,19 +33,45 @@ def total_of(report):
     return number(counts.splitlines()[-1].split()[0])
 
 
-def check_grid(report):
-    """Checks that every row and column sums to the total, and returns the rows by title."""
+def grid_rows(grid):
+    """Joins a grid's blocks, and returns the cells by title."""
     rows = {}
-    for block in section(report, "ORDERS WITH").split("\n\n"):
+    for block in grid.split("\n\n"):
         for line in block.splitlines()[1:]:
             title, *cells = re.split(r"  +", line)
-            rows.setdefault(title, []).extend(map(number, cells))
+            rows.setdefault(title, []).extend(cells)
+    return rows
 
+
+def check_grid(report):
+    """Checks that every row and column sums to the total, and returns the rows by title."""
+    printed = grid_rows(section(report, "ORDERS WITH"))
+    rows = {title: list(map(number, cells)) for title, cells in printed.items()}
     total = total_of(report)
     assert rows.pop("Total") == [total] * 16 and len(rows) == 16
     for row in rows.values():
         assert row.pop() == total and len(row) == 16 and sum(row) == total
     assert [sum(column) for column in zip(*rows.values())] == [total] * 16
+    return rows
+
+
+def check_shares(text):
+    """Checks --percent against the report without it, and returns the printed rows by title."""
+    plain, report = run(text), run(text, "--percent")
+    grid = section(report, "SHARE OF ORDERS WITH")
+    restored = report.replace(grid, section(plain, "ORDERS WITH")).replace("\nSHARE OF ", "\n")
+    assert restored == plain and max(map(len, grid.splitlines())) <= 100
+    assert section(run(text, "--percent", "--seed", "2"), "SHARE OF ORDERS WITH") == grid
+
+    rows, counts, total = grid_rows(grid), check_grid(plain), total_of(plain)
+    assert rows.pop("Total") == ["100%"] * 16 and list(rows) == list(counts)
+    percents = []
+    for title, row in rows.items():
+        assert row.pop() == "100%" and len(row) == 16
+        percents.append([0 if cell == "-" else int(re.fullmatch(r"(\d+)%", cell)[1]) for cell in row])
+        for cell, percent, count in zip(row, percents[-1], counts[title]):
+            assert (cell == "-") == (count == 0) and abs(percent * total - 100 * count) < total
+    assert [sum(line) for line in percents + list(zip(*percents))] == [100] * 32
     return rows
 
 
@@ -119,6 +145,17 @@ def test_the_most_orders():
     report = run(SOLOS)
     assert total_of(report) == math.factorial(16)
     assert all(row == [math.factorial(15)] * 16 for row in check_grid(report).values())
+
+
+def test_percent():
+    check_shares(EXAMPLE.read_text())
+
+    # Every share is 6.25%, so rounding each to the nearest would sum to 96.
+    check_shares(SOLOS)
+
+    # P0 is in slot 8 only if the eight that follow it fill the second half: 1 order in 11,440.
+    chain = "".join(f"rule: P{piece} is after P0\n" for piece in range(1, 9))
+    assert check_shares(SOLOS + chain)["P0"][7:9] == ["0%", "-"]
 
 
 def test_large_casts_and_many_requests():
@@ -218,6 +255,7 @@ test_example()
 test_example_roster()
 test_cost_after_the_others()
 test_the_most_orders()
+test_percent()
 test_large_casts_and_many_requests()
 test_large_roster()
 test_example_advice()
