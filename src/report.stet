@@ -7,7 +7,7 @@ import ./costs
 import ./layout { Column, name_list }
 import ./meaning { is_square, leaves_time_to_change, meets, order_count, works }
 import ./orders { Orders }
-import ./percentages
+import ./percentages { adds_up, are_close }
 import ./plan { Plan, keeps_to_roster }
 import ./programs { Sampling }
 import ./requests { cell_with, orders_with }
@@ -69,6 +69,17 @@ pub fn write(plan: Plan, sampling: Sampling, unit: Unit, add: fn([u8]) fails io.
           }
         }) and every slot in 0..rows.size { rows.sum(row => row[slot]) == total }
       }
+  }
+
+  // It's in the unit that was asked for. Each percentage is less than a point from the exact share,
+  // and they sum to 100 in every row and column.
+  claim before grid(_, rows, shown_in, shown) {
+    shown_in == unit and match unit {
+      :count => shown == rows
+      :percent => adds_up(shown, 100) and any requests.decide(_, _) returned ruling {
+        are_close(shown, rows, orders_with(plan.concert, wishes, ruling.granted))
+      }
+    }
   }
 
   // The counts go on from the one for the casts alone, by the one with the rules, to that same
@@ -208,6 +219,8 @@ fn grid(concert: Concert, counts: [List<Int>], unit: Unit, numbers: [List<Int>])
 
 // A rare cell may round to 0%, so one that never happens has its own mark.
 fn cell_text(unit: Unit, count: Int, number: Int) -> Text {
+  claim if unit is :percent { (result == "-") == (count == 0) }
+
   if unit is :percent and count == 0 { "-" } else { unit.text(number) }
 }
 
