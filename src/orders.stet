@@ -8,7 +8,7 @@ import ./piece_set { PieceSet }
 
 part grid, proofs/orders, proofs/grid
 
-type Count = Int where 0 <= it <= 20_922_789_888_000  // This is the factorial of 16.
+pub type Count = Int where 0 <= it <= 20_922_789_888_000  // This is the factorial of 16.
 type ByPiece = [Count; max_pieces]
 
 pub type Orders {

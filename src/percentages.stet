@@ -1,6 +1,7 @@
 // Turns the grid's counts into whole percentages. Rounding each to the nearest would make three
 // thirds add up to 99, so cells go up or down as needed for every row and column to sum to 100.
 import ./meaning { is_square }
+import ./orders { Count }
 
 part proofs/percentages
 
@@ -22,17 +23,19 @@ pub spec fn are_close(percents: [List<Int>], counts: [List<Int>], total: Int) ->
     }
 }
 
-pub fn of(counts: [List<Int>], total: Int) -> List<List<Int>> {
-  proved require total > 0 and adds_up(counts, total)
-  proved require every row in counts {
-    every count in row { count >= 0 }
-  }
+pub fn of(counts: [List<Int>], total: Count) -> List<List<Int>> {
+  proved require adds_up(counts, total)
+  require total > 0,
+    every row in counts {
+      every count in row { 0 <= count <= total }
+    }
 
   claim are_close(result, counts, total)
   claim adds_up(result, 100)
   claim terminates
+  claim never panics
 
-  percents = counts.map(row => row.map(count => 100 * count / total))
+  percents = counts.map(row => rounded_down(row, total))
   var rounding = Rounding { counts, total, percents }
   prove every slot in 0..counts.size { rounding.column_sum(slot) <= 100 } by {
     column_error(rounding, slot)
@@ -50,9 +53,22 @@ pub fn of(counts: [List<Int>], total: Int) -> List<List<Int>> {
   rounding.percents
 }
 
+fn rounded_down(row: [Int], total: Count) -> List<Int> {
+  require total > 0, every count in row { 0 <= count <= total }
+
+  row.map(count => 100 * count / total)
+}
+
 // Each percentage is its exact share, rounded either up or down.
-type Rounding { counts: List<List<Int>>, total: Int, percents: List<List<Int>> }
+type Rounding { counts: List<List<Int>>, total: Count, percents: List<List<Int>> }
   claim @total > 0 and adds_up(@counts, @total) and are_close(@percents, @counts, @total)
+  claim every row in @counts {
+    every count in row { 0 <= count <= @total }
+  }
+
+  claim every row in @percents {
+    every percent in row { 0 <= percent <= 100 }
+  }
 
 // How far a cell is above its exact share. One point is `total` of these units.
 fn Rounding.error(self, piece: Int, slot: Int) -> Int {
