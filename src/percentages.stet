@@ -147,8 +147,6 @@ fn Rounding.best_transfer(self, giver: Int, heights: [Int]) -> Transfer? {
 
   var best: Transfer? = none, widest_gap = 0
   for taker in 0..@counts.size {
-    invariant if best is none { widest_gap == 0 and @is_stuck(giver, heights, taker) }
-
     if heights[taker] >= heights[giver] { continue }
     for slot in 0..@counts.size {
       invariant if best is none {

@@ -40,7 +40,10 @@ proof fn column_error(rounding: Rounding, slot: Int) {
     == (rounding.column_sum(slot) - 100) * rounding.total
 
   prove rounding.percents.map(row => row[slot]).sum() == rounding.column_sum(slot)
-  prove rounding.counts.map(row => row[slot]).sum() == rounding.total
+
+  // The next step is slow to prove without this one.
+  prove rounding.counts.sum(row => row[slot]) == rounding.total
+  prove rounding.counts.map(row => row[slot]).sum() == rounding.counts.sum(row => row[slot])
 
   errors_add_up(
     rounding.percents.map(row => row[slot]),
@@ -223,6 +226,7 @@ proof fn closed_column(rounding: Rounding, heights: [Int], level: Int, slot: Int
   spec pieces = range_list(0, heights.size)
   if pieces.first_where(piece => upper_error(rounding, heights, level, piece, slot) > 0)
       is some(upper) {
+    // A point would have to drop two levels to reach a lower row.
     prove every piece in pieces {
       heights[piece] >= level or not rounding.may_pass(upper, piece, slot)
     }
