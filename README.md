@@ -7,6 +7,7 @@ orders put each piece in each slot, and sample programs. When nothing works, it 
     stet build                                        # writes tmp/main
     tmp/main examples/small.txt
     tmp/main examples/spring.txt --samples 5 --seed 2
+    tmp/main examples/spring.txt --percent
 
 With no file, it reads standard input. `--samples` sets the number of sample programs (3), and
 another `--seed` draws other ones. The sixteen pieces of spring.txt take under a second, and each
@@ -92,6 +93,24 @@ orders that meet the other granted requests. Withdrawing it needn't give those o
 request that it blocked may then be granted. To see what that would leave, put a `#` before its
 line and run the command again.
 
+### The grid in percentages
+With `--percent`, each cell is a share of the orders, and the rest of the report is the same.
+
+    SHARE OF ORDERS WITH EACH PIECE IN EACH SLOT
+    Piece   Slot 1  Slot 2  Slot 3  Slot 4  Slot 5  Total
+    Tidal        -       -       -    100%       -   100%
+    Ember      33%     33%     34%       -       -   100%
+    Salt       33%     34%     33%       -       -   100%
+    Hush         -       -       -       -    100%   100%
+    Static     34%     33%     33%       -       -   100%
+    Total     100%    100%    100%    100%    100%
+
+**Every row and column adds up to 100%.** For that, a share may be rounded up or down, and not
+always to the nearer. So equal counts can be a point apart, as they are here. Each is less than one
+point from the exact share, and the same file always gives the same grid.
+
+A `-` means never, while `0%` means rarely. A `100%` is exact only if the rest of its row is `-`.
+
 ### Advice
 When no order works, or a request is impossible, the report says what to change. The **conditions**
 are then the rules, and that request if there is one. Other requests play no part. The advice has up
@@ -128,7 +147,7 @@ by SIGPIPE, which a shell shows as 141.
 ## What's proved, and what's tested
 These are proved for every concert, once its file has been read. src/meaning.stet defines an order
 that works, and counts them by trying every lineup. src/requests.stet does the same for requests,
-and src/recasting.stet and src/remedies.stet for advice.
+src/recasting.stet and src/remedies.stet for advice, and src/percentages.stet for `--percent`.
 - With a roster, there's a report only if every dancer in every cast is on it.
 - No sample order puts a dancer in consecutive pieces unless the intermission separates them. Each
   has every piece once, and keeps every rule and every granted request. There are as many samples
@@ -136,6 +155,9 @@ and src/recasting.stet and src/remedies.stet for advice.
 - The count with time for every costume change is exact. So are the count with the rules, the last
   count, of the orders that keep every rule and granted request, and each cell of their grid.
 - Every row and column of the grid sums to that last count.
+- With `--percent`, each percentage is less than one point from the exact share, and those in every
+  row and column sum to 100. The rounding always finds such a grid. A count is worded as `-` when
+  it's zero, and only then.
 - The report only stops before the requests and the grid if no order works, or it can't be written.
 - A request is judged impossible when no order meets it, and only then.
 - A request is granted when it leaves an order together with the earlier granted ones, and only
@@ -154,7 +176,8 @@ and src/recasting.stet and src/remedies.stet for advice.
 - The rules that could go are all those whose removal alone leaves an order, in the file's order.
   The intermission is the nearest that leaves one, or the earlier of two, and is offered whenever
   there is one. Each of their counts is exact.
-- All that's said above of the counts, verdicts, grid and samples holds with advice or without.
+- All that's said above of the counts, verdicts, grid and samples holds with advice or without,
+  and with `--percent` or without.
 
 The proofs start from the roster, pieces, casts and conditions that were read, and stop where the
 numbers, verdicts, orders and advice are handed over to be worded. These are only tested:
@@ -163,6 +186,8 @@ numbers, verdicts, orders and advice are handed over to be worded. These are onl
   Also which name is reported when some aren't on it.
 - Wording the report: writing out each number, verdict and title, and putting it in its place. Also
   its opening summary, and the count "in all".
+- That `--percent` changes nothing but the grid and its heading, that each percentage and `-` is
+  printed in its own cell, and that the seed doesn't affect them.
 - Which requests a refusal names, or which rules are blamed, when several sets of them would do.
 - That each impossible request is followed by its own advice, with clashes and blamed rules in order
   and names spelled as in the casts, and that the seed doesn't affect it.
@@ -170,9 +195,10 @@ numbers, verdicts, orders and advice are handed over to be worded. These are onl
 
 To test those together, src/model_show.tests makes up producers' files of up to six pieces, and
 works out their reports by listing every order. All that the command prints has to match, apart from
-spacing, which samples are drawn and which of several right recastings is given. test/full_size.py
-checks the built program's grid, samples and costs "after the others" at sixteen pieces. It also
-follows the advice there, and runs the command again.
+spacing, which samples are drawn and which of several right recastings is given. The grid in
+percentages is checked against the one in counts. test/full_size.py checks the built program's two
+grids, samples and costs "after the others" at sixteen pieces. It also follows the advice there, and
+runs the command again.
 
 That no count overflows is checked at run time.
 
