@@ -68,7 +68,8 @@ def check_shares(text):
     percents = []
     for title, row in rows.items():
         assert row.pop() == "100%" and len(row) == 16
-        percents.append([0 if cell == "-" else int(re.fullmatch(r"(\d+)%", cell)[1]) for cell in row])
+        assert all(re.fullmatch(r"-|\d+%", cell) for cell in row)
+        percents.append([0 if cell == "-" else int(cell[:-1]) for cell in row])
         for cell, percent, count in zip(row, percents[-1], counts[title]):
             assert (cell == "-") == (count == 0) and abs(percent * total - 100 * count) < total
     assert [sum(line) for line in percents + list(zip(*percents))] == [100] * 32
