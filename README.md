@@ -145,53 +145,61 @@ options, and 3 if the report couldn't be written. A closed pipe, as with `| head
 by SIGPIPE, which a shell shows as 141.
 
 ## What's proved, and what's tested
-These are proved for every concert, once its file has been read. src/meaning.stet defines an order
-that works, and counts them by trying every lineup. src/requests.stet does the same for requests,
-src/recasting.stet and src/remedies.stet for advice, and src/percentages.stet for `--percent`.
+The rules below are proved for every concert, with `--percent` or without. An order *works* if it
+has every piece once, keeps every rule, and puts no dancer in consecutive pieces unless the
+intermission separates them.
+
+The proofs start once the file and the options have been read, and stop where the answers are handed
+over to be worded. They don't rule out a crash, except in rounding the percentages. A count that
+overflowed would be caught at run time, and would stop the command.
+
+**Orders and counts**
 - With a roster, there's a report only if every dancer in every cast is on it.
-- No sample order puts a dancer in consecutive pieces unless the intermission separates them. Each
-  has every piece once, and keeps every rule and every granted request. There are as many samples
-  as were asked for, or as there are orders if that's fewer.
-- The count with time for every costume change is exact. So are the count with the rules, the last
-  count, of the orders that keep every rule and granted request, and each cell of their grid.
-- Every row and column of the grid sums to that last count.
-- With `--percent`, each percentage is less than one point from the exact share, and those in every
-  row and column sum to 100. The rounding always finds such a grid. A count is worded as `-` when
-  it's zero, and only then.
-- The report only stops before the requests and the grid if no order works, or it can't be written.
-- A request is judged impossible when no order meets it, and only then.
+- Every sample works, and keeps every granted request. There are as many samples as were asked for,
+  or as there are orders if that's fewer.
+- These counts are exact: with time for every costume change, with the rules too, and with the
+  granted requests too.
+- Each cell of the grid is exact, and every row and column sums to the last of those counts.
+- With `--percent`, each percentage is less than one point from the exact share, and every row and
+  column sums to 100. A count becomes `-` when it's zero, and only then.
+- If any order works, a finished report has the requests, the grid and the samples.
+
+**Requests**
+- A request is impossible when no order that works meets it, and only then.
 - A request is granted when it leaves an order together with the earlier granted ones, and only
-  then. So nobody is turned down while an order that keeps all that was granted would suit them.
-- The requests that a refusal names are earlier, granted ones. Together they leave it no order, and
-  without any one of them the rest would leave it one.
+  then. So nobody is turned down whose request would fit with all that were granted.
+- A request that's not granted is said to conflict only with earlier, granted ones. Together they
+  leave it no order, and without any one of them the rest would leave it one.
 - Each request is listed once, in order, with its own verdict. The two counts in each of its costs,
   "alone" and "after the others", are exact.
 - A cost is rounded to the nearest tenth of a percent, but to 0% or 100% only when that's exact.
+
+**Advice**
 - There's advice when no order works, and otherwise only on requests that are impossible.
 - Taking each listed dancer out of either piece on her line leaves an order that keeps the
   conditions. No lineup that keeps them has fewer clashes than are listed.
-- Recasting is said not to help when no lineup keeps the conditions, and only then. The rules that
-  are blamed leave none, with the request if there is one, and without any one of them the rest
+- "Recasting can't help" is said when no lineup keeps the conditions, and only then. The rules that
+  it blames leave no lineup, with the request if there is one. Without any one of them, the rest
   would leave one.
-- The rules that could go are all those whose removal alone leaves an order, in the file's order.
-  The intermission is the nearest that leaves one, or the earlier of two, and is offered whenever
-  there is one. Each of their counts is exact.
-- All that's said above of the counts, verdicts, grid and samples holds with advice or without,
-  and with `--percent` or without.
+- A rule is offered for removal when removing it alone leaves an order, and only then. These rules
+  are in the file's order, and their counts are exact.
+- If another position for the intermission leaves an order, the nearest is offered, or the earlier
+  of two. Its count is exact.
 
-The proofs start from the roster, pieces, casts and conditions that were read, and stop where the
-numbers, verdicts, orders and advice are handed over to be worded. These are only tested:
-- Reading the file, which includes matching up dancers' names, and that no line is ignored.
+**These are only tested:**
+- Reading the file and the options. That includes which names are the same dancer, what each rule
+  and request means, and that no line is ignored.
 - That a roster which has every dancer is accepted, and changes no count, verdict, grid or sample.
   Also which name is reported when some aren't on it.
-- Wording the report: writing out each number, verdict and title, and putting it in its place. Also
-  its opening summary, and the count "in all".
-- That `--percent` changes nothing but the grid and its heading, that each percentage and `-` is
-  printed in its own cell, and that the seed doesn't affect them.
-- Which requests a refusal names, or which rules are blamed, when several sets of them would do.
+- Wording the report: writing out each number, `-`, verdict and title, and putting it in its place.
+  Also its opening summary, and the count "in all".
+- That `--percent` changes nothing but the grid and its heading.
+- That the seed doesn't affect the percentages or the advice.
+- Which requests are named in a conflict, or which rules are blamed, when several sets would do.
 - That each impossible request is followed by its own advice, with clashes and blamed rules in order
-  and names spelled as in the casts, and that the seed doesn't affect it.
-- The samples are all different, and any order that works can be drawn.
+  and names spelled as in the casts.
+- That the samples are all different, and that any order which works and keeps the granted requests
+  can be drawn.
 
 To test those together, src/model_show.tests makes up producers' files of up to six pieces, and
 works out their reports by listing every order. All that the command prints has to match, apart from
@@ -200,7 +208,9 @@ percentages is checked against the one in counts. test/full_size.py checks the b
 grids, samples and costs "after the others" at sixteen pieces. It also follows the advice there, and
 runs the command again.
 
-That no count overflows is checked at run time.
+For the proofs, src/meaning.stet defines an order that works, and counts them by trying every
+lineup. src/requests.stet has the definitions for requests, src/recasting.stet and src/remedies.stet
+for advice, and src/percentages.stet for `--percent`.
 
 ## What goes unnoticed
 The command can't tell whether a cast is what the producer meant. **Without a roster:**
