@@ -198,6 +198,54 @@ test "quotes that are matched within a name are read" with scenarios {
   })
 }
 
+test "a missing space beside a double quote doesn't make one dancer into two" with scenarios {
+  input = """
+    piece Tidal: Ana "Bo" Lee
+    piece Ember: Ana "Bo"Lee
+    """
+  expected = """
+    2 pieces, 1 dancer and no intermission.
+
+    ORDERS
+    2  in all
+    0  with time for every costume change
+
+    No order works, even without requests. Change a cast, a rule or the intermission.
+    Recasting would have to clear 1 clash:
+      Tidal and Ember: Ana "Bo" Lee
+    With the intermission after slot 1: 2 orders
+
+    """
+  with_tool(() => {
+    expect run_command("", input: input) == CommandResult { stdout: expected }
+  })
+}
+
+test "a dancer is on the roster with or without spaces beside her curly quotes" with scenarios {
+  input = """
+    roster: Ana “Bo” Lee, Dev
+    piece Tidal: Ana“Bo”Lee
+    piece Ember: Ana Bo Lee
+    piece Salt: Dev
+    """
+  expected = """
+    3 pieces, 2 dancers and no intermission.
+
+    ORDERS
+    6  in all
+    2  with time for every costume change
+
+    ORDERS WITH EACH PIECE IN EACH SLOT
+    Piece  Slot 1  Slot 2  Slot 3  Total
+    Tidal       1       0       1      2
+    Ember       1       0       1      2
+    Salt        0       2       0      2
+    Total       2       2       2
+
+    """
+  check_report(input, expected)
+}
+
 test "a roster with a dancer twice, or a line with none, is refused" with scenarios {
   twice = """
     roster: Mary-Kate, Ben
