@@ -237,11 +237,15 @@ test "a footnote, a word processor's bullet or a marked \"and\" can't hide a dan
     == "3: \"{name}\" doesn't look like one name: list only names, with commas between them"
 }
 
+fn is_spelled_with(char: Char) -> Bool {
+  category = unicode.category(char).label
+  category.starts_with("L") or category is "Nd" | "Nl" | "Mn" | "Mc"
+}
+
 test "only a letter, a digit or an accent can turn a name into someone else's" {
   for code in 0..0x10000 {
     char = Char.of(u32(code)) else continue
-    category = unicode.category(char).label
-    if category.starts_with("L") or category is "Nd" | "Nl" | "Mn" | "Mc" { continue }
+    if is_spelled_with(char) { continue }
     for cast in ["Ana{char}", "{char}Ana", "{char} Ana"] {
       read = parse("piece A: {cast}") catch _ { continue }
       expect read.concert.pieces[0].cast == Set.of(["ana"])
@@ -275,6 +279,29 @@ test "two names are one dancer just when they have the same words" (joints: [Joi
         typed_name(first, joints[0], joints[1]),
         typed_name(second, joints[2], joints[3]),
       )
+    }
+  }
+}
+
+// This has no list of marks, so it covers any that a name is allowed later. Each is used twice,
+// since quotes come in pairs. An invisible character parts nothing that a reader can see.
+test "whatever marks or spaces part a name's words, it's the same dancer or it's refused" {
+  var parting = List<Char>()
+  for code in 0..0x10000 {
+    char = Char.of(u32(code)) else continue
+    if char == ',' or is_spelled_with(char) or unicode.is_default_ignorable(char) { continue }
+    read = parse("piece A: Ana{char}Bo{char}Lee") catch _ { continue }
+    expect read.dancers.keys() == ["ana bo lee"]
+    parting.push(char)
+  }
+
+  expect " -'._\"“”".chars.all(char => parting.has(char))
+  for first in parting {
+    for second in parting {
+      for name in ["Ana{first}Bo{second}Lee", "Ana{first}{second}Bo{second}{first}Lee"] {
+        read = parse("piece A: {name}") catch _ { continue }
+        expect read.dancers.keys() == ["ana bo lee"]
+      }
     }
   }
 }
