@@ -24,6 +24,8 @@ None.
 15. Each percentage in the grid is less than one point from the exact share, and a cell is `-`
     exactly when its count is zero.
 16. `--percent` changes nothing in the report but the grid and its heading.
+17. Two spellings that differ only in the marks or spaces between a name's words are one dancer,
+    whenever both are accepted.
 
 ## Other rules
 - A title with a comma needs no quotes. One with a colon does.
@@ -53,8 +55,9 @@ None.
 - With a roster, the report lists those on it who are in no piece, as it spells them, in place of
   those in only one. Its first line counts only the dancers who are in a piece.
 - A cast may be empty, as for a film. A dancer who's listed twice in one cast counts once.
-- Names and titles also match across invisible characters, double quotes and any shape of
-  apostrophe, and names across full-width letters. Accents count, but the dot on an i doesn't.
+- Names and titles also match across invisible characters and any shape of apostrophe. Titles match
+  with or without their double quotes, and names across full-width letters. Accents count, but the
+  dot on an i doesn't.
 - A dancer's name has only letters, accents, digits, spaces, and these marks: a hyphen, an
   apostrophe, a period, an underscore, a middle dot and double quotes. It can't have the word "and"
   or a mark that stands alone. Anything else would probably hide a dancer.
@@ -63,7 +66,7 @@ None.
 - Single quotes aren't counted, since an apostrophe may start or end a real name. So without a
   roster, `'Smith, Ana'` and `'Smith, Cleo'` share a dancer called Smith.
 - A dancer is known by the words of her name, whichever marks are between or around them. So
-  "Mary-Kate" is "Mary Kate", but "Dan A." isn't "Dana".
+  `Mary-Kate` is `Mary Kate` and `Ana"Bo"Lee` is `Ana Bo Lee`, but `Dan A.` isn't `Dana`.
 - Jr, Jnr, Sr, Snr, II, III or IV alone is an error, since it's probably the end of "Ben Lee, Jr."
   A dancer who goes by those initials is written "J.R."
 - A title that has a colon is printed without the quotes around it. Other titles keep theirs.

@@ -31,7 +31,9 @@ fn is_apostrophe(char: Char) -> Bool {
 // A dancer is known by the words of her name, so "J.R. Lee" is "J. R. Lee", but "Dan A." isn't
 // "Dana".
 pub fn dancer_key(name: Str) -> Text {
-  spelled = key(unicode.nfkc(name))  // A Japanese keyboard may type "Ana" as "Ａｎａ".
+  // `key` would drop a double quote, and join the words on either side.
+  parted = unicode.split_where(name, char => is_double_quote(char)).join(" ")
+  spelled = key(unicode.nfkc(parted))  // A Japanese keyboard may type "Ana" as "Ａｎａ".
   words = unicode.split_where(spelled, char => char == ' ' or is_mark(char))
   words.filter(word => not word.is_empty()).join(" ")
 }
