@@ -375,6 +375,45 @@ fn check_report(input: Str, expected: Str) {
   })
 }
 
+test "a heading or an unfinished line is named as a piece with no cast" with scenarios {
+  input = """
+    roster: Ana, Ben
+    Piece list:
+    piece Tidal: Ana
+    piece Salt: Ana
+    piece Ember:
+    """
+  expected = """
+    4 pieces, 1 dancer and no intermission.
+    On the roster but in no piece: Ben
+    A piece with no cast: list
+    A piece with no cast: Ember
+
+    ORDERS
+    24  in all
+    12  with time for every costume change
+
+    ORDERS WITH EACH PIECE IN EACH SLOT
+    Piece  Slot 1  Slot 2  Slot 3  Slot 4  Total
+    list        2       4       4       2     12
+    Tidal       4       2       2       4     12
+    Salt        4       2       2       4     12
+    Ember       2       4       4       2     12
+    Total      12      12      12      12
+
+    """
+  check_report(input, expected)
+}
+
+test "a piece with no cast is named as in the grid, on one line however long" with scenarios {
+  title = "Film: {"Very ".repeat(30)}Long"
+  with_tool(() => {
+    report = run_command("", input: "piece \" {title.replace(" ", " \t")}\": \u{a0}").stdout
+    expect report.lines()[1..3] == ["A piece with no cast: {title}", ""]
+    expect report.contains("\n{title}  ")
+  })
+}
+
 test "with no order, the fewest clashes are listed, with names as the casts first have them"
     with scenarios {
   input = """
