@@ -1088,6 +1088,7 @@ test "the made-up shows reach every kind of verdict, cost and advice" with scena
       "costs     0%",
       "In only one piece",
       "On the roster but in no piece",
+      "A piece with no cast",
       "1 clash:",
       "clashes:",
       "can't help, because of:",

@@ -341,8 +341,13 @@ fn Show.summary(self) -> Text {
   }
 
   rest = @intermission.map(after => "an intermission after slot {after}") else "no intermission"
-  "{@casts.size.with_noun("piece")}, {company.with_noun("dancer")} and {rest}.\n"
-    + if listed.is_empty() { "" } else { "{heading}: {listed.join(", ")}\n" }
+  var text = "{@casts.size.with_noun("piece")}, {company.with_noun("dancer")} and {rest}.\n"
+  if not listed.is_empty() { text += "{heading}: {listed.join(", ")}\n" }
+  for title, cast in @casts {
+    if cast.is_empty() { text += "A piece with no cast: {title}\n" }
+  }
+
+  text
 }
 
 // `met` has a row for each order that works, which says whether it meets each request.
