@@ -26,6 +26,8 @@ None.
 16. `--percent` changes nothing in the report but the grid and its heading.
 17. Two spellings that differ only in the marks or spaces between a name's words are one dancer,
     whenever both are accepted.
+18. Every piece with no cast is named in the summary, and no other is. That changes no count,
+    verdict, grid, sample or advice.
 
 ## Other rules
 - A title with a comma needs no quotes. One with a colon does.
@@ -54,7 +56,9 @@ None.
   typed, with its piece's line.
 - With a roster, the report lists those on it who are in no piece, as it spells them, in place of
   those in only one. Its first line counts only the dancers who are in a piece.
-- A cast may be empty, as for a film. A dancer who's listed twice in one cast counts once.
+- The lines for pieces with no cast end the summary, in the file's order, and aren't wrapped. Each
+  has the title as the grid prints it.
+- A dancer who's listed twice in one cast counts once.
 - Names and titles also match across invisible characters and any shape of apostrophe. Titles match
   with or without their double quotes, and names across full-width letters. Accents count, but the
   dot on an i doesn't.

@@ -33,6 +33,11 @@ comma starts a new dancer, so write `Ben Lee Jr.`, and not `Lee, Ben`. Quotes do
 `"Lee, Ben"` is an error. A title that has a colon goes in double quotes, as in
 `piece "Study 2: Water": Ana, Ben`.
 
+A cast may be empty, as for a film. But **a heading that starts with the word "piece" is read as
+one,** so `Piece list:` is a piece called "list". Put a `#` before a heading. The report's opening
+summary names each such piece, as in `A piece with no cast: list`. Check those lines, since a piece
+that isn't real would seem to give dancers time to change.
+
 A **rule** always holds. **Requests** are granted from the top, each as long as it leaves an order.
 Either is a piece's title, followed by one of these:
 
@@ -192,7 +197,7 @@ overflowed would be caught at run time, and would stop the command.
 - That a roster which has every dancer is accepted, and changes no count, verdict, grid or sample.
   Also which name is reported when some aren't on it.
 - Wording the report: writing out each number, `-`, verdict and title, and putting it in its place.
-  Also its opening summary, and the count "in all".
+  Also the count "in all", and the opening summary, with its lines for pieces that have no cast.
 - That `--percent` changes nothing but the grid and its heading.
 - That the seed doesn't affect the percentages or the advice.
 - Which requests are named in a conflict, or which rules are blamed, when several sets would do.
@@ -230,4 +235,4 @@ The command can't tell whether a cast is what the producer meant. **Without a ro
 - A name before the line's colon is part of the title, as Ana is in
   `piece Tidal Ana, understudy: Cleo`.
 
-So read the titles in the grid, and check the number of dancers and the list under it.
+So read the titles in the grid, and check the number of dancers and the lines under it.

@@ -296,6 +296,7 @@ test "with a roster, the report lists those in no piece, and doesn't count them"
   expected = """
     4 pieces, 4 dancers and an intermission after slot 3.
     On the roster but in no piece: Dev, Esme
+    A piece with no cast: Film
 
     ORDERS
     24  in all
@@ -361,7 +362,8 @@ test "those in no piece are spelled, sorted and wrapped as those in only one are
   company =
     List.filled_by(40, at => "{["Zoë  O’Neil", "ana", "“Bo”"][at % 3]} {40 - at}").join(", ")
   with_tool(() => {
-    uncast = run_command("", input: "roster: {company}\npiece Film:").stdout.cut_text("\n\n").0
+    report = run_command("", input: "roster: {company}\npiece Film:").stdout
+    uncast = report.cut_text("\nA piece with no cast: Film\n\n").0
     once = run_command("", input: "piece Finale: {company}").stdout.cut_text("\n\n").0
     expect uncast.lines().all(line => line.char_count() <= 100)
     expect (uncast.cut(':').1 else "").words().list() == (once.cut(':').1 else "").words().list()
@@ -645,6 +647,7 @@ test "sentences about a half follow a moved intermission, while slot numbers sta
   expected = """
     6 pieces, 4 dancers and an intermission after slot 3.
     In only one piece (check the spelling): Ben, Chloe, Dev
+    A piece with no cast: Film
 
     ORDERS
     720  in all
@@ -679,6 +682,7 @@ test "the counts in advice have commas" with scenarios {
   expected = """
     8 pieces, 7 dancers and an intermission after slot 4.
     In only one piece (check the spelling): Chloe, Dev, Esme, Farah, Gus
+    A piece with no cast: Film
 
     ORDERS
     40,320  in all

@@ -161,6 +161,7 @@ fn summary(plan: Plan) -> Text {
 
   "{pieces.size.with_noun("piece")}, {plan.dancers.size.with_noun("dancer")} and {pause}.\n"
     + names_to_check(plan)
+    + pieces_to_check(plan.concert)
 }
 
 // Without a roster, a misspelled dancer counts as someone else, who's often in only one piece.
@@ -173,6 +174,13 @@ fn names_to_check(plan: Plan) -> Text {
     uncast = plan.roster.filter((key, _) => not plan.dancers.has(key))
     name_list("On the roster but in no piece", uncast.values())
   }
+}
+
+// A piece with no cast may be a film. But a heading or an unfinished line looks the same, and would
+// seem to give the dancers on either side time to change.
+fn pieces_to_check(concert: Concert) -> Text {
+  uncast = concert.pieces.filter(piece => piece.cast.is_empty())
+  uncast.map(piece => "A piece with no cast: {piece.title}\n").join("")
 }
 
 fn counts_before_requests(concert: Concert, possible: Int) -> List<(Int, Text)> {
