@@ -260,6 +260,22 @@ test "a roster with a dancer twice, or a line with none, is refused" with scenar
   })
 }
 
+test "a name that's twice in one cast is refused, with a roster or without" with scenarios {
+  respelled = """
+    roster: Ana, Mary Kate
+    piece Ember: Ana
+    piece Tidal: Mary-Kate, Ana, mary kate
+    """
+  with_tool(() => {
+    expect run_command("", input: "roster: Ana, Ben\npiece Tidal: Ana, Ana\npiece Ember: Ben\n")
+      == refusal("line 2: \"Ana\" is in this cast twice")
+    expect run_command("", input: respelled)
+      == refusal("line 3: \"mary kate\" is in this cast twice")
+    expect run_command("", input: "piece Tidal: Ana Lee, “ANA”  Lee ")
+      == refusal("line 1: \"“ANA”  Lee\" is in this cast twice")
+  })
+}
+
 test "with a roster, a misspelled or made-up dancer is refused" with scenarios {
   misspelled = """
     roster: Ana, Ben, Chloe
