@@ -350,6 +350,30 @@ table Entry | typed: Str | person: Str {
 type Cast = List<Entry> where it.size <= 3
 type Casts = List<Cast> where 1 <= it.size <= 4
 
+// Returns the first entry for someone who's already in the cast.
+fn first_repeat(cast: [Entry]) -> Entry? {
+  for at, entry in cast {
+    if cast[..at].any(earlier => earlier.person == entry.person) { return entry }
+  }
+
+  none
+}
+
+test "each name in a cast is one more dancer in it, or the first repeat is named" (casts: Casts) {
+  lines = List.filled_by(casts.size, at => {
+    "piece P{at}: {casts[at].map(entry => entry.typed).join(", ")}"
+  })
+
+  text = lines.join("\n") + each("", "\nroster: Ana, Ben, Anna, Ana Ben, TBD")
+  for index, cast in casts {
+    again = first_repeat(cast) else continue
+    expect error_in_file(text) == "{index + 1}: \"{again.typed}\" is in this cast twice"
+    return
+  }
+
+  expect parse(text).concert.pieces.map(piece => piece.cast.size) == casts.map(cast => cast.size)
+}
+
 test "a file with a roster is read just when all its dancers are on it, or the first is named" (
   casts: Casts,
   left_off: Cast,
