@@ -51,14 +51,14 @@ None.
 - Every line of advice wraps at 100 columns, and goes on at the same indent.
 - The roster is optional. It's all the `roster:` lines together, wherever they are, and each needs
   a name. Its names are read, refused and matched as a cast's are.
-- A dancer who's on the roster twice is an error, which gives the line and spelling of the second.
+- A dancer who's on the roster twice, or in one cast twice, is an error, which gives the line and
+  spelling of the second.
 - Of the names in casts that aren't on the roster, the error gives the first in the file, as it's
   typed, with its piece's line.
 - With a roster, the report lists those on it who are in no piece, as it spells them, in place of
   those in only one. Its first line counts only the dancers who are in a piece.
 - The lines for pieces with no cast end the summary, in the file's order, and aren't wrapped. Each
   has the title as the grid prints it.
-- A dancer who's listed twice in one cast counts once.
 - Names and titles also match across invisible characters and any shape of apostrophe. Titles match
   with or without their double quotes, and names across full-width letters. Accents count, but the
   dot on an i doesn't.

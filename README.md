@@ -30,8 +30,8 @@ This is examples/small.txt. Lines may come in any order, and one that starts wit
 
 A cast is only names, with commas between them, so put a note on a comment line of its own. Every
 comma starts a new dancer, so write `Ben Lee Jr.`, and not `Lee, Ben`. Quotes don't change that, and
-`"Lee, Ben"` is an error. A title that has a colon goes in double quotes, as in
-`piece "Study 2: Water": Ana, Ben`.
+`"Lee, Ben"` is an error. So is a name that's twice in one cast, with a roster or without. A title
+that has a colon goes in double quotes, as in `piece "Study 2: Water": Ana, Ben`.
 
 A cast may be empty, as for a film. But **a heading that starts with the word "piece" is read as
 one,** so `Piece list:` is a piece called "list". Put a `#` before a heading. The report's opening

@@ -40,7 +40,9 @@ pub fn Show.random(edit rng: random.Rng) -> Show {
   size = 1 + max(rng.below(6), rng.below(6))
   var show = Show { casts: Map(), intermission: none }
   for title in chosen[..size] {
-    show.casts[title] = List.filled_by(rng.below(3), _ => pick(edit rng, dancers))
+    var cast = List<Text>()
+    for _ in 0..rng.below(3) { cast.push_unique(pick(edit rng, dancers)) }
+    show.casts[title] = cast
   }
 
   if size > 1 and rng.below(4) > 0 { show.intermission = 1 + rng.below(size - 1) }

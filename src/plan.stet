@@ -123,7 +123,8 @@ fn Draft.add_piece(edit self, line_number: Int, text: Str) {
   if @pieces.size == max_pieces { refuse("a concert can have at most {max_pieces} pieces") }
   var piece = Piece { title, cast: Set() }
   for name in read_names(cast) {
-    piece.cast.add(name.key)
+    // Someone else was probably meant, who could then get two pieces in a row.
+    if not piece.cast.add(name.key) { refuse("\"{name.typed}\" is in this cast twice") }
     _ = @dancers.get_or_insert(name.key, Mention { line_number, typed: name.typed })
   }
 

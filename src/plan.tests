@@ -5,7 +5,7 @@ const every_kind_of_line = """
 
   roster: Cleo, ANA  RUIZ
   piece "Study #2: Water": Ana  Ruiz, Ben
-  piece Ember: ana ruiz , Cleo, Cleo
+  piece Ember: ana ruiz , Cleo
   PIECE Film:
   intermission after 1
   Roster : Dev, Ben
@@ -176,9 +176,17 @@ test "names in quotes are read as one dancer each, or refused if one has a comma
   if cells.any(cell => cell.name.has(',')) {
     expect error_in("piece C: {cast}")
       == "3: a name has an unmatched quote: write each name without a comma in it"
-  } else {
-    expect parse("piece C: {cast}").dancers.size == Set.of(cells).size
+    return
   }
+
+  for at, cell in cells {
+    if not cells[..at].has(cell) { continue }
+    expect error_in("piece C: {cast}")
+      == "3: \"{opening}{cell.name}{closing}\" is in this cast twice"
+    return
+  }
+
+  expect parse("piece C: {cast}").dancers.size == cells.size
 }
 
 // Whether two casts, as they're typed, are read as having someone in common.
@@ -374,12 +382,18 @@ test "each name in a cast is one more dancer in it, or the first repeat is named
   expect parse(text).concert.pieces.map(piece => piece.cast.size) == casts.map(cast => cast.size)
 }
 
+fn without_repeats(cast: [Entry]) -> List<Entry> {
+  var seen = Set<Text>()
+  cast.filter(entry => seen.add(entry.person))
+}
+
 test "a file with a roster is read just when all its dancers are on it, or the first is named" (
   casts: Casts,
   left_off: Cast,
   places: [u8; 5],
 ) {
-  var lines: List<(Text, Cast)> = List.filled_by(casts.size, at => ("piece P{at}:", casts[at]))
+  var lines: List<(Text, Cast)> =
+    List.filled_by(casts.size, at => ("piece P{at}:", without_repeats(casts[at])))
   for at, person in ["Ana", "Ben", "Anna", "Ana Ben", "TBD"] {
     is_left_off = left_off.any(entry => entry.person == person)
     line = if is_left_off { "# roster: {person}" } else { "roster: {person}" }
