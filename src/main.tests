@@ -246,6 +246,51 @@ test "a dancer is on the roster with or without spaces beside her curly quotes" 
   check_report(input, expected)
 }
 
+test "apostrophes from other keyboards match, in names and titles" with scenarios {
+  input = """
+    roster: O'Neil, D`Arcy
+    piece Pele's Fire: O\u{ff07}Neil
+    piece Ember: O\u{b4}Neil
+    piece Salt: D\u{2032}Arcy
+    piece Hush: D\u{201b}Arcy
+    rule: Pele\u{ff07}s Fire opens the show
+    request Maya: Salt is in slot 2
+    """
+  expected = """
+    4 pieces, 2 dancers and no intermission.
+
+    ORDERS
+    24  in all
+     8  with time for every costume change
+     2  and with 1 rule
+     1  and with 1 of 1 request granted
+
+    REQUESTS (the cost is the share of orders that a request removes)
+    1. Maya: Salt is in slot 2
+       Granted.
+       Alone:            costs  50.0%, leaving 1 of 2 orders
+
+    ORDERS WITH EACH PIECE IN EACH SLOT
+    Piece        Slot 1  Slot 2  Slot 3  Slot 4  Total
+    Pele's Fire       1       0       0       0      1
+    Ember             0       0       1       0      1
+    Salt              0       1       0       0      1
+    Hush              0       0       0       1      1
+    Total             1       1       1       1
+
+    SAMPLE PROGRAMS (1 of 1)
+    Program 1
+       1. Pele's Fire
+       2. Salt
+       3. Ember
+       4. Hush
+
+    """
+  with_tool(() => {
+    expect run_command("", input: input) == CommandResult { stdout: expected }
+  })
+}
+
 test "a roster with a dancer twice, or a line with none, is refused" with scenarios {
   twice = """
     roster: Mary-Kate, Ben
