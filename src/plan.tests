@@ -231,12 +231,40 @@ test "every letter is the same in either case, and in any of its forms" {
   }
 }
 
-// Unicode counts the last eight as letters, but they all look like an apostrophe.
+// These are the shapes that NOTES.md lists.
+const apostrophes =
+  "'‘’\u{201b}`\u{b4}\u{2032}\u{ff07}" + "\u{2b9}\u{2bb}\u{2bc}\u{2bd}\u{2be}\u{2bf}\u{2c8}\u{a78c}"
+
 test "every shape of apostrophe is the same, in a name or a title" {
-  for shape in "‘’\u{2b9}\u{2bb}\u{2bc}\u{2bd}\u{2be}\u{2bf}\u{2c8}\u{a78c}".chars {
-    expect share_a_dancer("O'Neil", "O{shape}Neil")
-    expect error_in("piece Pele's Fire:\nrule: Pele{shape}s Fire opens the show") == "no error"
+  for first in apostrophes.chars {
+    for second in apostrophes.chars {
+      expect share_a_dancer("O{first}Neil", "O{second}Neil")
+      expect error_in("piece Pele{first}s Fire:\nrule: Pele{second}s Fire opens the show")
+        == "no error"
+    }
   }
+}
+
+// Returns the dancers in a cast, or none if it's refused.
+fn dancers_in(cast: Str) -> List<Text>? {
+  read = parse("piece A: {cast}") catch _ { return none }
+  read.dancers.keys()
+}
+
+type Stroke = letter | accented | accent | space | hyphen | comma | quote | apostrophe
+
+test "wherever an apostrophe is in a cast, its shape makes no difference" (strokes: List<Stroke>) {
+  cast =
+    strokes.map(stroke => ["e", "é", "\u{301}", " ", "-", ",", "\"", "'"][Int(stroke)]).join("")
+  for shape in apostrophes.chars {
+    expect dancers_in(cast.replace("'", "{shape}")) == dancers_in(cast)
+  }
+}
+
+test "an accent on a letter counts, but an apostrophe beside one is no accent" {
+  shape = each(apostrophes.char_list())
+  expect share_a_dancer("Jose{shape}", "Jose") and not share_a_dancer("Jose{shape}", "José")
+  expect not share_a_dancer("Jose", each("José", "Jose\u{301}", "Jose\u{300}"))
 }
 
 test "a footnote, a word processor's bullet or a marked \"and\" can't hide a dancer" {
