@@ -59,9 +59,13 @@ None.
   those in only one. Its first line counts only the dancers who are in a piece.
 - The lines for pieces with no cast end the summary, in the file's order, and aren't wrapped. Each
   has the title as the grid prints it.
-- Names and titles also match across invisible characters and any shape of apostrophe. Titles match
-  with or without their double quotes, and names across full-width letters. Accents count, but the
-  dot on an i doesn't.
+- Names and titles also match across invisible characters and the shapes of apostrophe below. Titles
+  match with or without their double quotes, and names across full-width letters. Accents on letters
+  count, but the dot on an i doesn't.
+- These are all one apostrophe: `'`, `‘`, `’`, `‛` (U+201B), the backtick, `´` (U+00B4), `′`
+  (U+2032), `＇` (U+FF07), and the letters U+02B9, U+02BB to U+02BF, U+02C8, U+A78B and U+A78C. So
+  are the Greek U+0374, U+1FEF and U+1FFD, which Unicode takes for three of those. A `´` that's
+  beside a letter isn't its accent, so `Jose´` is `Jose`, and not `José`.
 - A dancer's name has only letters, accents, digits, spaces, and these marks: a hyphen, an
   apostrophe, a period, an underscore, a middle dot and double quotes. It can't have the word "and"
   or a mark that stands alone. Anything else would probably hide a dancer.

@@ -23,17 +23,20 @@ fn caseless(text: Str) -> Text {
 
 fn is_double_quote(char: Char) -> Bool { char is '"' | '“' | '”' }
 
-// Unicode counts most of these as letters, such as the Hawaiian ʻokina.
+// Unicode counts the last row as letters, such as the Hawaiian ʻokina.
 fn is_apostrophe(char: Char) -> Bool {
-  char is '‘' | '’' | '\u{2b9}' | '\u{2bb}'..='\u{2bf}' | '\u{2c8}' | '\u{a78c}'
+  char is '‘' | '’' | '\u{201b}' | '`' | '\u{b4}' | '\u{2032}' | '\u{ff07}'
+    or char is '\u{2b9}' | '\u{2bb}'..='\u{2bf}' | '\u{2c8}' | '\u{a78c}'
 }
 
 // A dancer is known by the words of her name, so "J.R. Lee" is "J. R. Lee", but "Dan A." isn't
 // "Dana".
 pub fn dancer_key(name: Str) -> Text {
-  // `key` would drop a double quote, and join the words on either side.
-  parted = unicode.split_where(name, char => is_double_quote(char)).join(" ")
-  spelled = key(unicode.nfkc(parted))  // A Japanese keyboard may type "Ana" as "Ａｎａ".
+  // Quotes go first, since `key` drops a double one, and NFKC turns ´ into a space and an accent.
+  // NFC finds the ´ that a Greek keyboard types, as `key` does.
+  composed = unicode.nfc(name)
+  parts = unicode.split_where(composed, char => is_double_quote(char) or is_apostrophe(char))
+  spelled = key(unicode.nfkc(parts.join(" ")))  // A Japanese keyboard may type "Ana" as "Ａｎａ".
   words = unicode.split_where(spelled, char => char == ' ' or is_mark(char))
   words.filter(word => not word.is_empty()).join(" ")
 }

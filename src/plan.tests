@@ -232,8 +232,8 @@ test "every letter is the same in either case, and in any of its forms" {
 }
 
 // These are the shapes that NOTES.md lists.
-const apostrophes =
-  "'‘’\u{201b}`\u{b4}\u{2032}\u{ff07}" + "\u{2b9}\u{2bb}\u{2bc}\u{2bd}\u{2be}\u{2bf}\u{2c8}\u{a78c}"
+const apostrophes = "'‘’\u{201b}`\u{b4}\u{2032}\u{ff07}"
+  + "\u{2b9}\u{2bb}\u{2bc}\u{2bd}\u{2be}\u{2bf}\u{2c8}\u{a78c}\u{a78b}\u{374}\u{1fef}\u{1ffd}"
 
 test "every shape of apostrophe is the same, in a name or a title" {
   for first in apostrophes.chars {
