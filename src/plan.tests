@@ -463,6 +463,56 @@ test "a title in quotes may have a colon, and a sentence may leave the quotes ou
   expect show.rules == [Condition { piece: 0, place: :relative(:before, 1) }]
 }
 
+table Pair | opening: Str | closing: Str {
+  straight | "\""         | "\""
+  curly    | "“"          | "”"
+  mixed    | "“"          | "\""
+}
+
+// A phrase is quoted once for each of its pairs, and may be followed by a mark.
+type Phrase { words: PhraseWords, pairs: List<Pair>, mark: PhraseMark }
+type Phrases = List<Phrase> where 1 <= it.size <= 4
+
+table PhraseWords | typed: Str {
+  word            | "Maze"
+  question        | "Why?"
+  subtitled       | "Étude: 2"
+  listed          | "Ana, Ben"
+}
+
+table PhraseMark | typed: Str {
+  nothing        | ""
+  colon          | ":"
+  comma          | ","
+}
+
+fn typed_title(phrases: [Phrase]) -> Text {
+  phrases
+    .map(phrase => {
+      var text: Text = phrase.words.typed
+      for pair in phrase.pairs { text = "{pair.opening}{text}{pair.closing}" }
+      text + phrase.mark.typed
+    })
+    .join(" ")
+}
+
+test "a title in quotes is read whole, whatever pairs and colons it has" (phrases: Phrases) {
+  title = typed_title(phrases) + each("", ": Part 2")
+  outer = each(Pair.straight, Pair.curly)
+  quoted = "{outer.opening}{title}{outer.closing}"
+  show = parse("piece {quoted}: Cleo, Dev \"Bo\"\nrule: {title} opens the show").concert
+  printed = if title.has(':') { title } else { quoted }
+  expect show.pieces == [Piece { title: printed, cast: Set.of(["cleo", "dev bo"]) }]
+}
+
+// Taking the later colon for the title's would hide Cleo in the title.
+test "whatever quotes a title has, a colon in its cast is refused" (phrases: Phrases) {
+  title = typed_title(phrases)
+  typed = each(title, "\"{title}\"", "“{title}”")
+  cast = each(`Cleo, "understudy": Dev`, "Cleo, “understudy”: Dev", `Cleo"Bo": lead`, `"Cleo":`)
+  expect parse("piece {typed}: {cast}") fails Error { line_number: 1, .. }
+}
+
 test "the start of a title isn't taken for a request's choreographer" {
   pieces = "piece \"Reprise: A\": Cleo"
   expect error_in("{pieces}\nrequest Reprise: A closes the show")
