@@ -1,7 +1,10 @@
 # Notes
 
 ## Open questions
-None.
+- **Is it right to refuse `piece “Study: Water": Ana, “understudy”: Cleo`?** Its title is closed by
+  the wrong kind of quote. It could be read as one long title, but that would take Ana out of the
+  cast, so it's refused as a cast with a colon. The price is that a real title of that shape, such
+  as `“12" Single: The "Remix”`, is refused too.
 
 ## Rules that must always hold
 1. No offered order puts a dancer in consecutive pieces, unless the intermission separates them.
@@ -77,7 +80,7 @@ None.
   `Mary-Kate` is `Mary Kate` and `Ana"Bo"Lee` is `Ana Bo Lee`, but `Dan A.` isn't `Dana`.
 - Jr, Jnr, Sr, Snr, II, III or IV alone is an error, since it's probably the end of "Ben Lee, Jr."
   A dancer who goes by those initials is written "J.R."
-- A title that has a colon is printed without the quotes around it. Other titles keep theirs.
+- A pair of quotes inside a title may have one straight and one curly, and may hold another pair.
 - Two pieces can't have the same title, and a piece can't be placed relative to itself.
 - A line with a control character other than a tab is an error. Only the first error is reported.
 - A request's choreographer is only a label, so anyone may ask about any piece. But it's an error if

@@ -30,8 +30,7 @@ This is examples/small.txt. Lines may come in any order, and one that starts wit
 
 A cast is only names, with commas between them, so put a note on a comment line of its own. Every
 comma starts a new dancer, so write `Ben Lee Jr.`, and not `Lee, Ben`. Quotes don't change that, and
-`"Lee, Ben"` is an error. So is a name that's twice in one cast, with a roster or without. A title
-that has a colon goes in double quotes, as in `piece "Study 2: Water": Ana, Ben`.
+`"Lee, Ben"` is an error. So is a name that's twice in one cast, with a roster or without.
 
 A cast may be empty, as for a film. But **a heading that starts with the word "piece" is read as
 one,** so `Piece list:` is a piece called "list". Put a `#` before a heading. The report's opening
@@ -49,6 +48,22 @@ Either is a piece's title, followed by one of these:
 
 The pieces on either side of the intermission aren't next to each other. Case and extra spaces don't
 matter, nor do the marks between the words of a dancer's name. Spelling does.
+
+### Titles with a colon
+A title that has a colon goes in double quotes. It may have pairs of double quotes of its own,
+straight or curly, and only the outer pair is dropped. A title with no colon keeps all its quotes.
+
+    piece "Study 2: Water": Ana, Ben
+    piece "Study on "Lamentation": Part 2": Ana
+
+The title ends at the quote that closes its first one. A cast can't have a colon, so
+`piece "Study: Water": Ana, "understudy": Cleo` is an error. There are three limits:
+- The outer quotes have to be both straight or both curly.
+- A straight quote is taken to open or close by the word that it touches, and one before a colon
+  closes. So space them as in prose. A line that doesn't, such as
+  `piece "On"Study: Water"Again": Ana`, may be refused. With curly quotes, spacing doesn't matter.
+- A quote with no partner needs the other kind around it, as in `piece “12" Single: Remix”: Ana`.
+  With two such quotes, the line may be refused.
 
 ### The roster
 **Give the file a roster,** as examples/spring.txt does. It's optional, but without one a misspelled

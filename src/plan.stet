@@ -8,6 +8,7 @@
 import unicode
 import ./concert { Concert, Condition, Piece, max_pieces }
 import ./names
+import ./quotes
 import ./wording
 
 pub data Request { choreographer: Text, sentence: Text, condition: Condition }
@@ -135,7 +136,7 @@ fn Draft.add_piece(edit self, line_number: Int, text: Str) {
 fn cut_title(text: Str) -> (Str, Str?) {
   for (opening, closing) in [("\"", "\""), ("“", "”")] {
     quoted = text.strip_prefix(opening) else continue
-    (title, rest) = quoted.cut_text(closing)
+    (title, rest) = quotes.cut_at_partner(quoted, closing)
     if title.has(':') { return (title, unicode.trim(rest else "").strip_prefix(":")) }
   }
 

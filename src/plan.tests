@@ -513,6 +513,43 @@ test "whatever quotes a title has, a colon in its cast is refused" (phrases: Phr
   expect parse("piece {typed}: {cast}") fails Error { line_number: 1, .. }
 }
 
+test "a pair of straight quotes in a title needs no spaces, or may have more" {
+  title = each(
+    `Study on"Lamentation": Part 2`,
+    `Study on " Lamentation ": Part 2`,
+    `Study:"Water"`,
+    `习作"哀歌"之二: 水`,
+    `("...And Then"): Part 2`,
+  )
+  quoted = each("\"{title}\"", "“{title}”")
+  expect parse("piece {quoted} : ”Ana”").concert.pieces == [Piece { title, cast: Set.of(["ana"]) }]
+}
+
+test "a title's quotes needn't pair up, if none can be taken for the closing one" {
+  (opening, title, closing) = each(
+    ("“", `12" Single: Remix`, "”"),
+    ("“", `12" Single: On "Maze"`, "”"),
+    ("“", `On"Study: Water"Again`, "”"),
+    ("“", `Wait"..."Go: Part 2`, "”"),
+    ("“", "After “Errand: Maze", "”"),
+    ("\"", "Remix: 12” Single", "\""),
+    ("\"", "On „Faust“: Part 2", "\""),
+  )
+  expect parse("piece {opening}{title}{closing}: Ana").concert.pieces[0].title == title
+}
+
+test "a quote in a cast doesn't close the title, even one that's oddly closed" {
+  line = each(
+    `"Heroes" Again: Ana, "understudy": Cleo`,
+    `"Hero"s Return: Ana"Bo": lead`,
+    `“Maze",: Cleo, “understudy”: Dev`,
+    `“Study: Water": Ana, “understudy”: Cleo`,
+    `"Homage: "Revelations"": Ana, understudy: Cleo`,
+  )
+  expect error_in("piece {line}")
+    == "3: this line has a second colon: put the title in double quotes, or take out the note"
+}
+
 test "the start of a title isn't taken for a request's choreographer" {
   pieces = "piece \"Reprise: A\": Cleo"
   expect error_in("{pieces}\nrequest Reprise: A closes the show")
@@ -532,7 +569,15 @@ test "whatever the titles, a request needs a choreographer and is about the piec
 }
 
 test "quotes can't take in a cast" {
-  line = each(`"C: Ana, Ben"`, `"C: Ana, Ben`, `"C: Ana, "Bo" Lee: lead`, `"C: D" Ana: Ben`)
+  line = each(
+    `"C: Ana, Ben"`,
+    `"C: Ana, Ben`,
+    `"C: Ana, "Bo" Lee: lead`,
+    `"C: D" Ana: Ben`,
+    `"C: D" Ana, "Bo": Ben`,
+    `"C: Ana, "Bo": Ben`,
+    `“C: D" “E: F": Ana, “understudy”: Ben`,
+  )
   expect error_in("piece {line}") == "3: expected \"piece TITLE: DANCER, DANCER\""
 }
 
