@@ -186,6 +186,14 @@ def test_large_roster():
     assert " ".join(listed) == "On the roster but in no piece: " + ", ".join(sorted(uncast))
 
 
+def test_long_titles():
+    """Each has 100,000 pairs of quotes, side by side or one within another, and no cast."""
+    titles = ['"a": ' * 100_000 + "b", '"a: ' * 100_000 + "c" + '"' * 100_000]
+    report = run("".join(f'piece "{title}":\n' for title in titles), "--samples", "0")
+    listed = report.split("\n\n")[0].splitlines()[1:]
+    assert listed == [f"A piece with no cast: {title}" for title in titles]
+
+
 def test_example_advice():
     before = resource.getrusage(resource.RUSAGE_CHILDREN)
     report = run(EXAMPLE.read_text())
@@ -259,6 +267,7 @@ test_the_most_orders()
 test_percent()
 test_large_casts_and_many_requests()
 test_large_roster()
+test_long_titles()
 test_example_advice()
 test_recasting_large_casts()
 test_advice_among_many_rules()
