@@ -12,8 +12,8 @@ orders put each piece in each slot, and sample programs. When nothing works, it 
 With no file, it reads standard input. `--samples` sets the number of sample programs (3), and
 another `--seed` draws other ones. The sixteen pieces of spring.txt take under a second, and each
 further request adds about a twentieth. One that many others block together can add half a second,
-to find out which they are. Advice takes about as long each time it's given, or a second or two if
-many rules are to blame together.
+to find out which they are. Advice takes about as long each time it's given, or longer if many rules
+are to blame together: about 8 seconds for 48 of them.
 
 ## The concert's file
 This is examples/small.txt. Lines may come in any order, and one that starts with `#` is a comment.
@@ -207,8 +207,9 @@ overflowed would be caught at run time, and would stop the command.
   of two. Its count is exact.
 
 **These are only tested:**
-- Reading the file and the options. That includes which names are the same dancer, what each rule
-  and request means, and that no line is ignored.
+- Reading the file and the options. That includes where a title ends, which names are the same
+  dancer, that none is in a cast twice, what each rule and request means, and that no line is
+  ignored.
 - That a roster which has every dancer is accepted, and changes no count, verdict, grid or sample.
   Also which name is reported when some aren't on it.
 - Wording the report: writing out each number, `-`, verdict and title, and putting it in its place.
