@@ -1,7 +1,9 @@
 // These tests run the real main on a simulated machine.
 import random
 import server/scenarios { CommandResult, run_command, write_file }
+import ./command { check_refusal, check_report, refusal, with_tool }
 import ./model_show { Show, recasting_mark }
+import ./refusals
 
 const trio = """
   piece Ash: Ana, Ben
@@ -11,13 +13,7 @@ const trio = """
   rule: Cedar does not close the show
   """
 
-fn with_tool(scene: fn()) {
-  scenarios.run(main, autostart: false, files: [("trio", trio)], scene)
-}
-
-fn refusal(message: Str) -> CommandResult {
-  CommandResult { exit_code: 2, stderr: "running-orders: {message}\n" }
-}
+fn with_trio(scene: fn()) { with_tool(scene, files: [("trio", trio)]) }
 
 test "the whole report, from a file or standard input" with scenarios {
   expected = """
@@ -50,7 +46,7 @@ test "the whole report, from a file or standard input" with scenarios {
        3. Birch
 
     """
-  with_tool(() => {
+  with_trio(() => {
     expect run_command("trio") == CommandResult { stdout: expected }
     expect run_command("", input: trio) == CommandResult { stdout: expected }
   })
@@ -108,9 +104,7 @@ test "each request has a verdict and a cost, and the grid meets those granted" w
     Total       2       2       2       2
 
     """
-  with_tool(() => {
-    expect run_command("--samples 0", input: input) == CommandResult { stdout: expected }
-  })
+  check_report(input, expected)
 }
 
 test "a concert with no order has no grid, and blames no request" with scenarios {
@@ -127,10 +121,7 @@ test "a concert with no order has no grid, and blames no request" with scenarios
     With the intermission after slot 1: 2 orders
 
     """
-  with_tool(() => {
-    expect run_command("", input: "piece A: Ana\npiece B: Ana\nrequest Maya: A opens the show")
-      == CommandResult { stdout: expected }
-  })
+  check_report("piece A: Ana\npiece B: Ana\nrequest Maya: A opens the show", expected, options: "")
 }
 
 test "a seed repeats its samples, and another draws others" with scenarios {
@@ -144,7 +135,7 @@ test "a seed repeats its samples, and another draws others" with scenarios {
 }
 
 test "any number of samples may be asked for, but not a negative one" with scenarios {
-  with_tool(() => {
+  with_trio(() => {
     expect run_command("trio --samples 9223372036854775807") == run_command("trio")
     expect run_command("trio --samples -1").exit_code == 2
   })
@@ -163,10 +154,10 @@ test "input that can't be used is refused" with scenarios {
 }
 
 test "a name in quotes isn't cut in two at its comma" with scenarios {
-  with_tool(() => {
-    expect run_command("", input: "piece A: \"Smith, Ana\"\npiece B: \"Smith, Cleo\"\n")
-      == refusal("line 1: a name has an unmatched quote: write each name without a comma in it")
-  })
+  check_refusal(
+    "piece A: \"Smith, Ana\"\npiece B: \"Smith, Cleo\"\n",
+    "line 1: {refusals.unmatched_quote}",
+  )
 }
 
 test "quotes that are matched within a name are read" with scenarios {
@@ -193,9 +184,7 @@ test "quotes that are matched within a name are read" with scenarios {
     Total                8       8       8       8
 
     """
-  with_tool(() => {
-    expect run_command("--samples 0", input: input) == CommandResult { stdout: expected }
-  })
+  check_report(input, expected)
 }
 
 test "a missing space beside a double quote doesn't make one dancer into two" with scenarios {
@@ -216,9 +205,7 @@ test "a missing space beside a double quote doesn't make one dancer into two" wi
     With the intermission after slot 1: 2 orders
 
     """
-  with_tool(() => {
-    expect run_command("", input: input) == CommandResult { stdout: expected }
-  })
+  check_report(input, expected, options: "")
 }
 
 test "a dancer is on the roster with or without spaces beside her curly quotes" with scenarios {
@@ -286,9 +273,7 @@ test "apostrophes from other keyboards match, in names and titles" with scenario
        4. Hush
 
     """
-  with_tool(() => {
-    expect run_command("", input: input) == CommandResult { stdout: expected }
-  })
+  check_report(input, expected, options: "")
 }
 
 test "a title may have a colon and quotes of its own, but a cast can't have a colon"
@@ -326,12 +311,8 @@ test "a title may have a colon and quotes of its own, but a cast can't have a co
     piece Ember: Ana
     piece "Study: Water": Ana, "understudy": Cleo
     """
-  with_tool(() => {
-    expect run_command("", input: input) == CommandResult { stdout: expected }
-    expect run_command("", input: noted) == refusal(
-      "line 2: this line has a second colon: put the title in double quotes, or take out the note"
-    )
-  })
+  check_report(input, expected, options: "")
+  check_refusal(noted, "line 2: {refusals.second_colon}")
 }
 
 test "a roster with a dancer twice, or a line with none, is refused" with scenarios {
@@ -341,11 +322,8 @@ test "a roster with a dancer twice, or a line with none, is refused" with scenar
     piece Tidal: Mary-Kate
     piece Ember: Ben, Chloe
     """
-  with_tool(() => {
-    expect run_command("", input: twice) == refusal("line 2: \"mary kate\" is on the roster twice")
-    expect run_command("", input: "piece Tidal: Ana\nroster: Ana\nroster:\n")
-      == refusal("line 3: expected \"roster: DANCER, DANCER\"")
-  })
+  check_refusal(twice, "line 2: {refusals.twice_on_roster("mary kate")}")
+  check_refusal("piece Tidal: Ana\nroster: Ana\nroster:\n", "line 3: {refusals.expected_roster}")
 }
 
 test "a name that's twice in one cast is refused, with a roster or without" with scenarios {
@@ -354,14 +332,15 @@ test "a name that's twice in one cast is refused, with a roster or without" with
     piece Ember: Ana
     piece Tidal: Mary-Kate, Ana, mary kate
     """
-  with_tool(() => {
-    expect run_command("", input: "roster: Ana, Ben\npiece Tidal: Ana, Ana\npiece Ember: Ben\n")
-      == refusal("line 2: \"Ana\" is in this cast twice")
-    expect run_command("", input: respelled)
-      == refusal("line 3: \"mary kate\" is in this cast twice")
-    expect run_command("", input: "piece Tidal: Ana Lee, “ANA”  Lee ")
-      == refusal("line 1: \"“ANA”  Lee\" is in this cast twice")
-  })
+  check_refusal(
+    "roster: Ana, Ben\npiece Tidal: Ana, Ana\npiece Ember: Ben\n",
+    "line 2: {refusals.twice_in_cast("Ana")}",
+  )
+  check_refusal(respelled, "line 3: {refusals.twice_in_cast("mary kate")}")
+  check_refusal(
+    "piece Tidal: Ana Lee, “ANA”  Lee ",
+    "line 1: {refusals.twice_in_cast("“ANA”  Lee")}",
+  )
 }
 
 test "with a roster, a misspelled or made-up dancer is refused" with scenarios {
@@ -379,10 +358,8 @@ test "with a roster, a misspelled or made-up dancer is refused" with scenarios {
     piece Salt: Ben
     roster: Ana, Ben
     """
-  with_tool(() => {
-    expect run_command("", input: misspelled) == refusal("line 3: \"Anna\" isn't on the roster")
-    expect run_command("", input: made_up) == refusal("line 2: \"Everyone\" isn't on the roster")
-  })
+  check_refusal(misspelled, "line 3: {refusals.not_on_roster("Anna")}")
+  check_refusal(made_up, "line 2: {refusals.not_on_roster("Everyone")}")
 }
 
 test "with a roster, the report lists those in no piece, and doesn't count them" with scenarios {
@@ -430,9 +407,7 @@ test "with a roster, the report lists those in no piece, and doesn't count them"
        4. Film
 
     """
-  with_tool(() => {
-    expect run_command("", input: input) == CommandResult { stdout: expected }
-  })
+  check_report(input, expected, options: "")
 }
 
 test "with everyone on the roster in a piece, the report lists nobody" with scenarios {
@@ -457,9 +432,7 @@ test "with everyone on the roster in a piece, the report lists nobody" with scen
     Total       2       2       2
 
     """
-  with_tool(() => {
-    expect run_command("--samples 0", input: input) == CommandResult { stdout: expected }
-  })
+  check_report(input, expected)
 }
 
 test "those in no piece are spelled, sorted and wrapped as those in only one are" with scenarios {
@@ -472,12 +445,6 @@ test "those in no piece are spelled, sorted and wrapped as those in only one are
     expect uncast.lines().all(line => line.char_count() <= 100)
     expect (uncast.cut(':').1 else "").words().list() == (once.cut(':').1 else "").words().list()
     expect uncast.contains("in no piece: Zoë O’Neil 1, Zoë O’Neil 10, ")
-  })
-}
-
-fn check_report(input: Str, expected: Str) {
-  with_tool(() => {
-    expect run_command("--samples 0", input: input) == CommandResult { stdout: expected }
   })
 }
 
@@ -829,9 +796,7 @@ test "with --percent, the grid has shares" with scenarios {
     Total    100%    100%
 
     """
-  with_tool(() => {
-    expect run_command("--percent --samples 0", input: input) == CommandResult { stdout: expected }
-  })
+  check_report(input, expected, options: "--percent --samples 0")
 }
 
 test "the shares are of the orders that meet the granted requests" with scenarios {
@@ -932,9 +897,7 @@ test "with --percent, the samples still follow the grid" with scenarios {
        3. Salt
 
     """
-  with_tool(() => {
-    expect run_command("--percent", input: input) == CommandResult { stdout: expected }
-  })
+  check_report(input, expected, options: "--percent")
 }
 
 test "with --percent, a concert with no order still has no grid" with scenarios {
@@ -956,9 +919,7 @@ test "with --percent, a concert with no order still has no grid" with scenarios 
     With the intermission after slot 1: 2 orders
 
     """
-  with_tool(() => {
-    expect run_command("--percent", input: input) == CommandResult { stdout: expected }
-  })
+  check_report(input, expected, options: "--percent")
 }
 
 test "a grid of shares that's too wide is split at the intermission" with scenarios {
@@ -1037,9 +998,7 @@ test "a grid of shares that's too wide is split at the intermission" with scenar
     Total                  100%     100%     100%     100%     100%     100%     100%     100%
 
     """
-  with_tool(() => {
-    expect run_command("--percent --samples 0", input: input) == CommandResult { stdout: expected }
-  })
+  check_report(input, expected, options: "--percent --samples 0")
 }
 
 test "the help lists the wordings and --percent, and shows a roster" with scenarios {

@@ -1,3 +1,5 @@
+import ./refusals { error_in, error_in_file }
+
 const every_kind_of_line = """
   # Lines may name a piece before it's listed.
   Request Maya Okafor: Ember opens the second half
@@ -41,25 +43,14 @@ test "every kind of line is read" {
   }
 }
 
-// Returns the error for some lines that follow two good ones.
-fn error_in(lines: Str) -> Text { error_in_file("piece A: Ana\npiece B: Ben\n{lines}") }
-
-fn error_in_file(text: Str) -> Text {
-  _ = parse(text) catch e {
-    return "{e.line_number else panic("the error has no line")}: {e.message}"
-  }
-
-  "no error"
-}
-
 test "a line that isn't understood is refused, with its number" {
   expect error_in("Cleo, Dev")
     == "3: a line has to start with roster, piece, intermission, rule, request or #"
-  expect error_in(each("piece C", "piece: Cleo")) == "3: expected \"piece TITLE: DANCER, DANCER\""
+  expect error_in(each("piece C", "piece: Cleo")) == "3: {refusals.expected_piece}"
   expect error_in("\npiece a: Cleo") == "4: there's already a piece called \"a\""
   expect error_in("rule A opens the show") == "3: expected \"rule: SENTENCE\""
   expect error_in(each("request Maya", "request: A opens the show"))
-    == "3: expected \"request CHOREOGRAPHER: SENTENCE\""
+    == "3: {refusals.expected_request}"
   expect error_in("request Maya: A is before C") == "3: there's no piece called \"c\""
   expect error_in("# old line endings\rpiece C: Cleo") == "3: this line has a control character"
 }
@@ -70,7 +61,7 @@ test "a sentence that can't be used is refused, as a rule or as a request" {
     ("A is in slot 3", "a slot has to be a number from 1 to 2"),
     ("A is in slots 2 to 1", "the lower slot has to come first"),
     ("A is in slots 1-2", "can't understand \"1-2\" (--help lists the wordings)"),
-    ("A opens the first half", "the show has no halves, since it has no intermission"),
+    ("A opens the first half", refusals.no_halves),
     ("A is before B # for now", "there's no piece called \"b # for now\""),
     ("A is before B, and opens the show", "there's no piece called \"b, and opens the show\""),
   )
@@ -96,12 +87,10 @@ test "a cast that could hide a dancer is refused" {
     "Ana，Ben",
     "Ana、Ben",
   )
-  expect error_in("piece C: Cleo, {name}")
-    == "3: \"{name}\" doesn't look like one name: list only names, with commas between them"
+  expect error_in("piece C: Cleo, {name}") == "3: {refusals.not_one_name(name)}"
   expect error_in("piece C: Cleo,") == "3: a dancer's name is missing"
   expect error_in("piece C: Sandy Anderson") == "no error"
-  expect error_in("piece C:\tAna\tBen")
-    == "3: \"Ana Ben\" doesn't look like one name: list only names, with commas between them"
+  expect error_in("piece C:\tAna\tBen") == "3: {refusals.not_one_name("Ana Ben")}"
 }
 
 test "two juniors aren't taken to share a dancer called Jr." {
@@ -148,8 +137,7 @@ test "a period or quotes around a name don't make a dancer someone else" {
 
 test "a name with an odd number of double quotes is refused" {
   cast = each(`"Ana, Ben"`, "“Ana, Ben”", `Ana, Ben"`, `"Ana "Bo" Lee`, `Ana, "`)
-  expect error_in("piece C: {cast}")
-    == "3: a name has an unmatched quote: write each name without a comma in it"
+  expect error_in("piece C: {cast}") == "3: {refusals.unmatched_quote}"
 }
 
 test "single quotes aren't counted, and don't keep a comma from cutting a name" {
@@ -174,15 +162,14 @@ test "names in quotes are read as one dancer each, or refused if one has a comma
   closing = each("\"", "“", "”")
   cast = cells.map(cell => "{opening}{cell.name}{closing}").join(", ")
   if cells.any(cell => cell.name.has(',')) {
-    expect error_in("piece C: {cast}")
-      == "3: a name has an unmatched quote: write each name without a comma in it"
+    expect error_in("piece C: {cast}") == "3: {refusals.unmatched_quote}"
     return
   }
 
   for at, cell in cells {
     if not cells[..at].has(cell) { continue }
     expect error_in("piece C: {cast}")
-      == "3: \"{opening}{cell.name}{closing}\" is in this cast twice"
+      == "3: {refusals.twice_in_cast("{opening}{cell.name}{closing}")}"
     return
   }
 
@@ -269,8 +256,7 @@ test "an accent on a letter counts, but an apostrophe beside one is no accent" {
 
 test "a footnote, a word processor's bullet or a marked \"and\" can't hide a dancer" {
   name = each("Ana¹", "\u{f0b7} Ana", "Ana 'and' Ben")
-  expect error_in("piece C: {name}")
-    == "3: \"{name}\" doesn't look like one name: list only names, with commas between them"
+  expect error_in("piece C: {name}") == "3: {refusals.not_one_name(name)}"
 }
 
 fn is_spelled_with(char: Char) -> Bool {
@@ -356,7 +342,7 @@ test "whatever mark follows a dancer, she's in the cast or the line is refused" 
 
 test "a roster's line needs a colon and a name" {
   line = each("roster:", "roster: \u{a0}\t", "roster", "roster Ana, Ben", "roster 2: Ana, Ben")
-  expect error_in("roster: Cleo\n{line}") == "4: expected \"roster: DANCER, DANCER\""
+  expect error_in("roster: Cleo\n{line}") == "4: {refusals.expected_roster}"
 }
 
 test "a name is refused on the roster just as it is in a cast" {
@@ -368,9 +354,9 @@ test "a name is refused on the roster just as it is in a cast" {
 test "a dancer can't be on the roster twice, however she's spelled" {
   again = each("Mary-Kate", "mary kate", "“Mary  Kate”", "Ｍary-Kate.")
   expect error_in("roster: Mary-Kate, Ben\nroster: Ana, {again}")
-    == "4: \"{again}\" is on the roster twice"
+    == "4: {refusals.twice_on_roster(again)}"
   expect error_in("roster: Ana, Mary-Kate, {again}, Ben, Ana")
-    == "3: \"{again}\" is on the roster twice"
+    == "3: {refusals.twice_on_roster(again)}"
 }
 
 table Entry | typed: Str | person: Str {
@@ -403,7 +389,7 @@ test "each name in a cast is one more dancer in it, or the first repeat is named
   text = lines.join("\n") + each("", "\nroster: Ana, Ben, Anna, Ana Ben, TBD")
   for index, cast in casts {
     again = first_repeat(cast) else continue
-    expect error_in_file(text) == "{index + 1}: \"{again.typed}\" is in this cast twice"
+    expect error_in_file(text) == "{index + 1}: {refusals.twice_in_cast(again.typed)}"
     return
   }
 
@@ -433,7 +419,7 @@ test "a file with a roster is read just when all its dancers are on it, or the f
   for index, (_, cast) in lines {
     stranger =
       cast.first_where(entry => left_off.any(other => other.person == entry.person)) else continue
-    expect error_in_file(text) == "{index + 1}: \"{stranger.typed}\" isn't on the roster"
+    expect error_in_file(text) == "{index + 1}: {refusals.not_on_roster(stranger.typed)}"
     return
   }
 
@@ -451,8 +437,7 @@ test "a second colon can't turn a dancer into part of the title" {
     "Ana:",
     `"Ana": lead`,
   )
-  expect error_in("piece {title}: {cast}")
-    == "3: this line has a second colon: put the title in double quotes, or take out the note"
+  expect error_in("piece {title}: {cast}") == "3: {refusals.second_colon}"
 }
 
 test "a title in quotes may have a colon, and a sentence may leave the quotes out" {
@@ -546,14 +531,13 @@ test "a quote in a cast doesn't close the title, even one that's oddly closed" {
     `“Study: Water": Ana, “understudy”: Cleo`,
     `"Homage: "Revelations"": Ana, understudy: Cleo`,
   )
-  expect error_in("piece {line}")
-    == "3: this line has a second colon: put the title in double quotes, or take out the note"
+  expect error_in("piece {line}") == "3: {refusals.second_colon}"
 }
 
 test "the start of a title isn't taken for a request's choreographer" {
   pieces = "piece \"Reprise: A\": Cleo"
   expect error_in("{pieces}\nrequest Reprise: A closes the show")
-    == "4: \"Reprise\" may be part of a title: expected \"request CHOREOGRAPHER: SENTENCE\""
+    == "4: {refusals.part_of_a_title("Reprise")}"
 }
 
 test "whatever the titles, a request needs a choreographer and is about the piece that it names" {
@@ -578,7 +562,7 @@ test "quotes can't take in a cast" {
     `"C: Ana, "Bo": Ben`,
     `“C: D" “E: F": Ana, “understudy”: Ben`,
   )
-  expect error_in("piece {line}") == "3: expected \"piece TITLE: DANCER, DANCER\""
+  expect error_in("piece {line}") == "3: {refusals.expected_piece}"
 }
 
 test "a title without a colon keeps its quotes" {
@@ -597,7 +581,7 @@ test "a concert has from one to sixteen pieces" {
   expect parse("# nothing yet") fails Error { line_number: none, .. }
   more = List.filled_by(15, index => "piece P{index}: Cleo")
   expect error_in(more[..14].join("\n")) == "no error"
-  expect error_in(more.join("\n")) == "17: a concert can have at most 16 pieces"
+  expect error_in(more.join("\n")) == "17: {refusals.too_many_pieces}"
 }
 
 test "a damaged file is read in full or refused, without a panic" (
