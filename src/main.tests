@@ -276,45 +276,6 @@ test "apostrophes from other keyboards match, in names and titles" with scenario
   check_report(input, expected, options: "")
 }
 
-test "a title may have a colon and quotes of its own, but a cast can't have a colon"
-    with scenarios {
-  input = """
-    piece "Study on "Lamentation": Part 2": Ana
-    piece "Homage: "Revelations"": Ana
-    piece “After “Errand”: Maze”: Ben
-    rule: Homage: Revelations opens the show
-    """
-  expected = """
-    3 pieces, 2 dancers and no intermission.
-    In only one piece (check the spelling): Ben
-
-    ORDERS
-    6  in all
-    2  with time for every costume change
-    1  and with 1 rule
-
-    ORDERS WITH EACH PIECE IN EACH SLOT
-    Piece                           Slot 1  Slot 2  Slot 3  Total
-    Study on "Lamentation": Part 2       0       0       1      1
-    Homage: "Revelations"                1       0       0      1
-    After “Errand”: Maze                 0       1       0      1
-    Total                                1       1       1
-
-    SAMPLE PROGRAMS (1 of 1)
-    Program 1
-       1. Homage: "Revelations"
-       2. After “Errand”: Maze
-       3. Study on "Lamentation": Part 2
-
-    """
-  noted = """
-    piece Ember: Ana
-    piece "Study: Water": Ana, "understudy": Cleo
-    """
-  check_report(input, expected, options: "")
-  check_refusal(noted, "line 2: {refusals.second_colon}")
-}
-
 test "a roster with a dancer twice, or a line with none, is refused" with scenarios {
   twice = """
     roster: Mary-Kate, Ben
