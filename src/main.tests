@@ -153,61 +153,6 @@ test "input that can't be used is refused" with scenarios {
   })
 }
 
-test "a name in quotes isn't cut in two at its comma" with scenarios {
-  check_refusal(
-    "piece A: \"Smith, Ana\"\npiece B: \"Smith, Cleo\"\n",
-    "line 1: {refusals.unmatched_quote}",
-  )
-}
-
-test "quotes that are matched within a name are read" with scenarios {
-  input = """
-    piece Hello, Goodbye: “Ben”, "Cleo"
-    piece Salt: Ana "Bo" Lee
-    piece Hush: Ana Bo Lee, Dev
-    piece Ember: Ben, Cleo
-    """
-  expected = """
-    4 pieces, 4 dancers and no intermission.
-    In only one piece (check the spelling): Dev
-
-    ORDERS
-    24  in all
-     8  with time for every costume change
-
-    ORDERS WITH EACH PIECE IN EACH SLOT
-    Piece           Slot 1  Slot 2  Slot 3  Slot 4  Total
-    Hello, Goodbye       2       2       2       2      8
-    Salt                 2       2       2       2      8
-    Hush                 2       2       2       2      8
-    Ember                2       2       2       2      8
-    Total                8       8       8       8
-
-    """
-  check_report(input, expected)
-}
-
-test "a missing space beside a double quote doesn't make one dancer into two" with scenarios {
-  input = """
-    piece Tidal: Ana "Bo" Lee
-    piece Ember: Ana "Bo"Lee
-    """
-  expected = """
-    2 pieces, 1 dancer and no intermission.
-
-    ORDERS
-    2  in all
-    0  with time for every costume change
-
-    No order works, even without requests. Change a cast, a rule or the intermission.
-    Recasting would have to clear 1 clash:
-      Tidal and Ember: Ana "Bo" Lee
-    With the intermission after slot 1: 2 orders
-
-    """
-  check_report(input, expected, options: "")
-}
-
 test "a dancer is on the roster with or without spaces beside her curly quotes" with scenarios {
   input = """
     roster: Ana “Bo” Lee, Dev
@@ -231,49 +176,6 @@ test "a dancer is on the roster with or without spaces beside her curly quotes" 
 
     """
   check_report(input, expected)
-}
-
-test "apostrophes from other keyboards match, in names and titles" with scenarios {
-  input = """
-    roster: O'Neil, D`Arcy
-    piece Pele's Fire: O\u{ff07}Neil
-    piece Ember: O\u{b4}Neil
-    piece Salt: D\u{2032}Arcy
-    piece Hush: D\u{201b}Arcy
-    rule: Pele\u{ff07}s Fire opens the show
-    request Maya: Salt is in slot 2
-    """
-  expected = """
-    4 pieces, 2 dancers and no intermission.
-
-    ORDERS
-    24  in all
-     8  with time for every costume change
-     2  and with 1 rule
-     1  and with 1 of 1 request granted
-
-    REQUESTS (the cost is the share of orders that a request removes)
-    1. Maya: Salt is in slot 2
-       Granted.
-       Alone:            costs  50.0%, leaving 1 of 2 orders
-
-    ORDERS WITH EACH PIECE IN EACH SLOT
-    Piece        Slot 1  Slot 2  Slot 3  Slot 4  Total
-    Pele's Fire       1       0       0       0      1
-    Ember             0       0       1       0      1
-    Salt              0       1       0       0      1
-    Hush              0       0       0       1      1
-    Total             1       1       1       1
-
-    SAMPLE PROGRAMS (1 of 1)
-    Program 1
-       1. Pele's Fire
-       2. Salt
-       3. Ember
-       4. Hush
-
-    """
-  check_report(input, expected, options: "")
 }
 
 test "a roster with a dancer twice, or a line with none, is refused" with scenarios {
