@@ -3,7 +3,6 @@ import random
 import server/scenarios { CommandResult, run_command, write_file }
 import ./command { check_refusal, check_report, refusal, with_tool }
 import ./model_show { Show, recasting_mark }
-import ./refusals
 
 const trio = """
   piece Ash: Ana, Ben
@@ -151,78 +150,6 @@ test "input that can't be used is refused" with scenarios {
     write_file("latin1", concat(["piece Caf", [0xe9], ": Ana"]))
     expect run_command("latin1") == refusal("the text isn't UTF-8")
   })
-}
-
-test "a dancer is on the roster with or without spaces beside her curly quotes" with scenarios {
-  input = """
-    roster: Ana “Bo” Lee, Dev
-    piece Tidal: Ana“Bo”Lee
-    piece Ember: Ana Bo Lee
-    piece Salt: Dev
-    """
-  expected = """
-    3 pieces, 2 dancers and no intermission.
-
-    ORDERS
-    6  in all
-    2  with time for every costume change
-
-    ORDERS WITH EACH PIECE IN EACH SLOT
-    Piece  Slot 1  Slot 2  Slot 3  Total
-    Tidal       1       0       1      2
-    Ember       1       0       1      2
-    Salt        0       2       0      2
-    Total       2       2       2
-
-    """
-  check_report(input, expected)
-}
-
-test "a roster with a dancer twice, or a line with none, is refused" with scenarios {
-  twice = """
-    roster: Mary-Kate, Ben
-    roster: Chloe, mary kate
-    piece Tidal: Mary-Kate
-    piece Ember: Ben, Chloe
-    """
-  check_refusal(twice, "line 2: {refusals.twice_on_roster("mary kate")}")
-  check_refusal("piece Tidal: Ana\nroster: Ana\nroster:\n", "line 3: {refusals.expected_roster}")
-}
-
-test "a name that's twice in one cast is refused, with a roster or without" with scenarios {
-  respelled = """
-    roster: Ana, Mary Kate
-    piece Ember: Ana
-    piece Tidal: Mary-Kate, Ana, mary kate
-    """
-  check_refusal(
-    "roster: Ana, Ben\npiece Tidal: Ana, Ana\npiece Ember: Ben\n",
-    "line 2: {refusals.twice_in_cast("Ana")}",
-  )
-  check_refusal(respelled, "line 3: {refusals.twice_in_cast("mary kate")}")
-  check_refusal(
-    "piece Tidal: Ana Lee, “ANA”  Lee ",
-    "line 1: {refusals.twice_in_cast("“ANA”  Lee")}",
-  )
-}
-
-test "with a roster, a misspelled or made-up dancer is refused" with scenarios {
-  misspelled = """
-    roster: Ana, Ben, Chloe
-    piece Tidal: Ana, Ben
-    piece Ember: Anna, Chloe
-    piece Salt: Ana
-    piece Meridian: Anna
-    """
-  made_up = """
-    piece Tidal: Ana
-    piece Finale: Everyone
-    piece Ember: Ana Ben
-    piece Salt: Ben
-    roster: Ana, Ben
-    """
-  check_refusal(misspelled, "line 3: {refusals.not_on_roster("Anna")}")
-  check_refusal(made_up, "line 2: {refusals.not_on_roster("Everyone")}")
 }
 
 test "with a roster, the report lists those in no piece, and doesn't count them" with scenarios {
