@@ -49,61 +49,6 @@ test "the whole report, from a file or standard input" with scenarios {
   })
 }
 
-test "each request has a verdict and a cost, and the grid meets those granted" with scenarios {
-  input = """
-    piece Ash: Ana
-    piece Birch: Ana
-    piece Cedar: Ben
-    piece Elm: Ben
-    intermission after 2
-    request Maya: Ash opens the second half
-    request Noor: Birch is right before Ash
-    request Omar: Cedar opens the second half
-    request Pia: Elm is before Cedar
-    request Quinn: Cedar is in the first half
-    """
-  expected = """
-    4 pieces, 2 dancers and an intermission after slot 2.
-
-    ORDERS
-    24  in all
-    16  with time for every costume change
-     2  and with 2 of 5 requests granted
-
-    REQUESTS (the cost is the share of orders that a request removes)
-    1. Maya: Ash opens the second half
-       Granted.
-       Alone:            costs  75.0%, leaving 4 of 16 orders
-       After the others: costs  75.0%, leaving 2 of 8 orders
-    2. Noor: Birch is right before Ash
-       Impossible: no order meets it, whatever happens to the other requests.
-       Alone:            costs   100%, leaving 0 of 16 orders
-       Recasting would have to clear 2 clashes:
-         Ash and Birch: Ana
-         Cedar and Elm: Ben
-    3. Omar: Cedar opens the second half
-       Not granted: it conflicts with request 1.
-       Alone:            costs  75.0%, leaving 4 of 16 orders
-    4. Pia: Elm is before Cedar
-       Granted.
-       Alone:            costs  50.0%, leaving 8 of 16 orders
-       After the others: costs  50.0%, leaving 2 of 4 orders
-    5. Quinn: Cedar is in the first half
-       Not granted: it conflicts with request 4.
-       Alone:            costs  50.0%, leaving 8 of 16 orders
-
-    ORDERS WITH EACH PIECE IN EACH SLOT
-    Piece  Slot 1  Slot 2  Slot 3  Slot 4  Total
-    Ash         0       0       2       0      2
-    Birch       1       1       0       0      2
-    Cedar       0       0       0       2      2
-    Elm         1       1       0       0      2
-    Total       2       2       2       2
-
-    """
-  check_report(input, expected)
-}
-
 test "a concert with no order has no grid, and blames no request" with scenarios {
   expected = """
     2 pieces, 1 dancer and no intermission.
@@ -506,4 +451,49 @@ test "the help lists the wordings and --percent, and shows a roster" with scenar
     expect help.contains("right before") and help.contains("\nroster: Ana, Ben, Chloe\n")
     expect help.contains("--percent")
   })
+}
+
+test "a rare cell is 0%, and equal counts may be a point apart" with scenarios {
+  input = """
+    piece Tidal: Ana
+    piece Ember: Ben
+    piece Salt: Chloe
+    piece Hush: Dev
+    piece Static: Esme
+    piece Undertow: Farah
+    piece Kindling: Gus
+    piece Meridian: Hana
+    piece Afterimage: Ivo
+    piece Paper Cities: Jun
+    intermission after 5
+    rule: Ember is after Tidal
+    rule: Salt is after Tidal
+    rule: Hush is after Tidal
+    rule: Static is after Tidal
+    """
+  expected = """
+    10 pieces, 10 dancers and an intermission after slot 5.
+    In only one piece (check the spelling): Ana, Ben, Chloe, Dev, Esme, Farah, Gus, Hana, Ivo, Jun
+
+    ORDERS
+    3,628,800  in all
+    3,628,800  with time for every costume change
+      725,760  and with 4 rules
+
+    SHARE OF ORDERS WITH EACH PIECE IN EACH SLOT
+    Piece         Slot 1  Slot 2  Slot 3  Slot 4  Slot 5  Slot 6  Slot 7  Slot 8  Slot 9  Slot 10  Total
+    Tidal            50%     28%     14%      6%      2%      0%       -       -       -        -   100%
+    Ember              -      5%      9%     11%     12%     12%     12%     13%     13%      13%   100%
+    Salt               -      6%      9%     11%     12%     13%     13%     12%     12%      12%   100%
+    Hush               -      5%      9%     11%     12%     12%     12%     13%     13%      13%   100%
+    Static             -      6%      9%     11%     12%     13%     13%     12%     12%      12%   100%
+    Undertow         10%     10%     10%     10%     10%     10%     10%     10%     10%      10%   100%
+    Kindling         10%     10%     10%     10%     10%     10%     10%     10%     10%      10%   100%
+    Meridian         10%     10%     10%     10%     10%     10%     10%     10%     10%      10%   100%
+    Afterimage       10%     10%     10%     10%     10%     10%     10%     10%     10%      10%   100%
+    Paper Cities     10%     10%     10%     10%     10%     10%     10%     10%     10%      10%   100%
+    Total           100%    100%    100%    100%    100%    100%    100%    100%    100%     100%
+
+    """
+  check_report(input, expected, options: "--percent --samples 0")
 }

@@ -1,5 +1,7 @@
 // Tests the kinds of line, and the checks on a whole file. Names, titles and the roster have test
 // files of their own.
+import server/scenarios
+import ./command { check_refusal }
 import ./refusals { error_in }
 
 const every_kind_of_line = """
@@ -127,4 +129,23 @@ test "a damaged file is read in full or refused, without a panic" (
   expect rosters.sum(line => line.count(",") + 1) == read.roster.size
   expect lines.count(line => not line.is_empty() and not line.starts_with("#")) - rosters.size
     == show.pieces.size + show.rules.size + read.requests.size + Int(show.intermission is not none)
+}
+
+test "the command refuses a request that starts with part of a title" with scenarios {
+  input = """
+    piece Tidal: Ana
+    piece "Reprise: Tidal": Ben
+    request Reprise: Tidal closes the show
+    """
+  check_refusal(input, "line 3: {refusals.part_of_a_title("Reprise")}")
+}
+
+test "the command refuses a request about a half, if there's no intermission" with scenarios {
+  input = "piece Tidal: Ana\npiece Ember: Ben\nrequest Maya: Tidal opens the second half\n"
+  check_refusal(input, "line 3: {refusals.no_halves}")
+}
+
+test "the command refuses a seventeenth piece" with scenarios {
+  input = List.filled_by(17, at => "piece Study {at + 1}: Dancer {at + 1}\n").join("")
+  check_refusal(input, "line 17: {refusals.too_many_pieces}")
 }

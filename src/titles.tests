@@ -168,3 +168,43 @@ test "a title may have a colon and quotes of its own, but a cast can't have a co
   check_report(input, expected, options: "")
   check_refusal(noted, "line 2: {refusals.second_colon}")
 }
+
+test "a sentence finds a title whose quotes are unpaired, or were kept" with scenarios {
+  input = """
+    # Winter showing
+    rule: 12" Single: Remix is right after "Heroes" Again
+
+    piece “12" Single: Remix”: Jose´
+    piece "Heroes" Again: José
+    piece Heroes: Jose
+    """
+  expected = """
+    3 pieces, 2 dancers and no intermission.
+    In only one piece (check the spelling): José
+
+    ORDERS
+    6  in all
+    2  with time for every costume change
+    1  and with 1 rule
+
+    ORDERS WITH EACH PIECE IN EACH SLOT
+    Piece              Slot 1  Slot 2  Slot 3  Total
+    12" Single: Remix       0       0       1      1
+    "Heroes" Again          0       1       0      1
+    Heroes                  1       0       0      1
+    Total                   1       1       1
+
+    SAMPLE PROGRAMS (1 of 1)
+    Program 1
+       1. Heroes
+       2. "Heroes" Again
+       3. 12" Single: Remix
+
+    """
+  check_report(input.replace("\n", "\r\n") + "\r\n", expected, options: "")
+}
+
+test "a title that's closed by the wrong quote doesn't take in its cast" with scenarios {
+  input = "piece Ember: Ana\npiece “Study: Water\": Ana, “understudy”: Cleo\n"
+  check_refusal(input, "line 2: {refusals.second_colon}")
+}
