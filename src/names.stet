@@ -1,6 +1,7 @@
 // Compares names and titles as people type them. A dancer who was taken for two people could be
 // put in consecutive pieces, so differences that a reader wouldn't notice mustn't count.
 import unicode
+import ./quotes { is_double_quote }
 
 // Returns the text with one space between its words, and none around them.
 pub fn tidy(text: Str) -> Text { unicode.words(text).join(" ") }
@@ -20,8 +21,6 @@ pub fn key(name: Str) -> Text {
 fn caseless(text: Str) -> Text {
   unicode.name_key(unicode.upper(text)).replace("i\u{307}", "i")
 }
-
-fn is_double_quote(char: Char) -> Bool { char is '"' | '“' | '”' }
 
 // Unicode counts the last row as letters, such as the Hawaiian ʻokina.
 fn is_apostrophe(char: Char) -> Bool {

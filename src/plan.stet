@@ -8,7 +8,7 @@
 import unicode
 import ./concert { Concert, Condition, Piece, max_pieces }
 import ./names
-import ./quotes
+import ./titles
 import ./wording
 
 pub data Request { choreographer: Text, sentence: Text, condition: Condition }
@@ -105,7 +105,7 @@ fn Draft.add_to_roster(edit self, text: Str) {
 }
 
 fn Draft.add_piece(edit self, line_number: Int, text: Str) {
-  (typed_title, after) = cut_title(unicode.trim(text))
+  (typed_title, after) = titles.cut(unicode.trim(text))
   title = names.tidy(typed_title)
   key = names.key(title)
   if after is not some(cast) or key.is_empty() {
@@ -130,17 +130,6 @@ fn Draft.add_piece(edit self, line_number: Int, text: Str) {
   }
 
   @pieces.push(piece)
-}
-
-// Returns the title, and what follows its colon. A title with a colon of its own is in quotes.
-fn cut_title(text: Str) -> (Str, Str?) {
-  for (opening, closing) in [("\"", "\""), ("“", "”")] {
-    quoted = text.strip_prefix(opening) else continue
-    (title, rest) = quotes.cut_at_partner(quoted, closing)
-    if title.has(':') { return (title, unicode.trim(rest else "").strip_prefix(":")) }
-  }
-
-  text.cut(':')
 }
 
 // Reads a cast, or a line of the roster.

@@ -1,66 +1,73 @@
-// Finds the end of a title that's in double quotes, and may have pairs of them inside it.
+// Double quotes: which characters they are, and how they pair up in a text.
 import unicode
 
-// Takes what follows a title's opening quote, and cuts it at the closing one.
-pub fn cut_at_partner(quoted: Str, closing: Str) -> (Str, Str?) {
-  if cut_at_closing(quoted) is some((title, rest)) {
-    is_like_opening = quoted[title.size..].starts_with(closing)
-    if is_like_opening and unicode.trim(rest).starts_with(":") { return (title, rest) }
-
-    // What's between the last two colons closes no earlier quote, so it's part of a cast, as in
-    // “Study: Water": Ana, “understudy”: Cleo.
-    if rest.cut_last(':').0.cut_last(':').1 is some(cast) and cut_at_closing(cast) is none {
-      return (title, rest)
-    }
-  }
-
-  // The quotes aren't in pairs, as in “12" Single: Remix”.
-  quoted.cut_text(closing)
+// Only a straight quote may either open or close.
+pub table Style | opening: Char | closing: Char {
+  straight      | '"'           | '"'
+  curly         | '“'           | '”'
 }
 
-// Cuts the text at the first quote that closes no pair within it.
-fn cut_at_closing(text: Str) -> (Str, Str)? {
-  var depth = 0, previous = ' ', unclear: (Str, Str)? = none
+pub fn is_double_quote(char: Char) -> Bool {
+  Style.all.any(style => char == style.opening or char == style.closing)
+}
+
+// A quote that ends a quotation, with the text on each side of it.
+pub data Closing { before: Str, quote: Char, after: Str }
+
+// Takes what follows an opening quote, and finds the first quote that closes no pair within it. The
+// two quotes of a pair needn't be of one style.
+pub fn find_closing(text: Str) -> Closing? {
+  var open_pairs = 0
+  var previous: Char? = none  // It's none at the start of a quotation.
+
+  // A quote that faces neither way is taken to open a pair, but only if another straight one closes
+  // it before any colon, which could be the start of a cast. Otherwise it was the closing quote.
+  var doubtful: Closing? = none
   for (at, char) in unicode.char_indices(text) {
-    // A quote that faces neither way opens a pair only if another straight one closes it before any
-    // colon. That colon could be the start of the cast.
-    if unclear is not none and char is ':' | '”' { break }
-    (before, after) = (text[..at], text[at + char.utf8_size()..])
-    faces = facing(previous, char, after)
-    match faces {
-      :no_quote => {}
-      :opens => depth += 1
-      :closes if depth == 0 => return (before, after)
-      :unclear if depth == 0 => (depth, unclear) = (1, (before, after))
-      :closes | :unclear => depth -= 1
+    if doubtful is not none and (char == ':' or char == Style.curly.closing) { break }
+    if not is_double_quote(char) {
+      previous = char
+      continue
     }
 
-    if depth == 0 { unclear = none }
-    previous = if faces is :opens { ' ' } else { char }  // It too comes before a word.
+    here = Closing { before: text[..at], quote: char, after: text[at + char.utf8_size()..] }
+    faces = facing(previous, char, here.after)
+    match faces {
+      :opens => open_pairs += 1
+      :closes if open_pairs == 0 => return here
+      :neither if open_pairs == 0 => (open_pairs, doubtful) = (1, here)
+      :closes | :neither => open_pairs -= 1
+    }
+
+    if open_pairs == 0 { doubtful = none }
+    previous = if faces is :opens { none } else { char }
   }
 
-  unclear
+  doubtful
 }
 
-type Facing = no_quote | opens | closes | unclear
+type Facing = opens | closes | neither
 
-fn facing(previous: Char, char: Char, after: Str) -> Facing {
-  match char {
-    '“' => :opens
-    '”' => :closes
-    '"' => straight_facing(previous, after)
-    else => :no_quote
-  }
-}
-
-// A straight quote leans on the words that it quotes.
-fn straight_facing(previous: Char, after: Str) -> Facing {
-  if unicode.trim(after).starts_with(":") { return :closes }
+fn facing(previous: Char?, quote: Char, after: Str) -> Facing {
+  if quote == Style.curly.opening { return :opens }
+  if quote == Style.curly.closing or unicode.trim(after).starts_with(":") { return :closes }
   (next, _) = after.decode_char(0) else return :closes
-  if pull(previous) == pull(next) { return :unclear }
-  if pull(previous) < pull(next) { :opens } else { :closes }
+  straight_facing(Neighbor.of(previous), Neighbor.of(next))
 }
 
-fn pull(char: Char) -> Int {
-  if char.is_space() { 0 } else if unicode.is_punctuation_or_symbol(char) { 1 } else { 2 }
+// What a quote touches on one side.
+type Neighbor = nothing | punctuation | word
+
+fn Neighbor.of(char: Char?) -> Neighbor {
+  if char is not some(touched) or touched.is_space() { return :nothing }
+  if unicode.is_punctuation_or_symbol(touched) { :punctuation } else { :word }
+}
+
+// A straight quote faces the word that it touches, or else the punctuation.
+table straight_facing(left: Neighbor, right: Neighbor) -> Facing {
+  :nothing or :punctuation | :word                    => :opens    // ("Maze
+  :nothing                 | :punctuation             => :opens    // On "...And Then
+  :word                    | :nothing or :punctuation => :closes   // Maze", Part 2
+  :punctuation             | :nothing                 => :closes   // Why?" Again
+  _                        | _                        => :neither  // On"Maze
 }
