@@ -76,6 +76,12 @@ test "a name with an odd number of double quotes is refused" {
   expect error_in("piece C: {cast}") == "3: {refusals.unmatched_quote}"
 }
 
+test "a double quote may stand alone in a name, but no other mark may" {
+  expect share_a_dancer(`Ana " Bo " Lee`, "Ana Bo Lee")
+  name = each("Ana ' Bo ' Lee", `Ana "- Bo" Lee`, "Ana \u{2bb} Lee")
+  expect error_in("piece C: {name}") == "3: {refusals.not_one_name(name)}"
+}
+
 test "single quotes aren't counted, and don't keep a comma from cutting a name" {
   expect error_in("piece C: 'Iolani, Andre', O’Neil") == "no error"
   expect share_a_dancer("'Smith, Ana'", each("'Smith, Cleo'", "‘Smith, Cleo’", "Smith"))

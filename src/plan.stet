@@ -8,6 +8,7 @@
 import unicode
 import ./concert { Concert, Condition, Piece, max_pieces }
 import ./names
+import ./spelling { tidy }
 import ./titles
 import ./wording
 
@@ -87,9 +88,9 @@ fn Draft.add_line(edit self, line_number: Int, typed: Str) {
   match keyword.lower_ascii() {
     "roster" => @add_to_roster(rest)  // These two aren't tidied, since a tab among names matters.
     "piece" => @add_piece(line_number, rest)
-    "intermission" => @set_intermission(line_number, names.tidy(rest))
-    "rule" => @add_rule(line_number, names.tidy(rest))
-    "request" => @add_request(line_number, names.tidy(rest))
+    "intermission" => @set_intermission(line_number, tidy(rest))
+    "rule" => @add_rule(line_number, tidy(rest))
+    "request" => @add_request(line_number, tidy(rest))
     else => refuse("a line has to start with roster, piece, intermission, rule, request or #")
   }
 }
@@ -100,14 +101,14 @@ fn Draft.add_to_roster(edit self, text: Str) {
   for name in listed {
     // Two students of one name would be taken for one.
     if @roster.has(name.key) { refuse("\"{name.typed}\" is on the roster twice") }
-    @roster[name.key] = names.tidy(name.typed)
+    @roster[name.key] = tidy(name.typed)
   }
 }
 
 fn Draft.add_piece(edit self, line_number: Int, text: Str) {
   (typed_title, after) = titles.cut(unicode.trim(text))
-  title = names.tidy(typed_title)
-  key = names.key(title)
+  title = tidy(typed_title)
+  key = titles.key(title)
   if after is not some(cast) or key.is_empty() {
     refuse("expected \"piece TITLE: DANCER, DANCER\"")
   }
@@ -117,7 +118,7 @@ fn Draft.add_piece(edit self, line_number: Int, text: Str) {
     refuse("this line has a second colon: put the title in double quotes, or take out the note")
   }
 
-  if @pieces.any(piece => names.key(piece.title) == key) {
+  if @pieces.any(piece => titles.key(piece.title) == key) {
     refuse("there's already a piece called \"{title}\"")
   }
 
@@ -143,7 +144,7 @@ fn read_name(typed: Str) -> Name {
     refuse("a name has an unmatched quote: write each name without a comma in it")
   }
 
-  name = names.tidy(typed)
+  name = tidy(typed)
   key = names.dancer_key(name)
   if key.is_empty() { refuse("a dancer's name is missing") }
   if not names.is_one_name(typed) {
@@ -220,7 +221,7 @@ fn Draft.finish(self) -> Plan {
     }
   }
 
-  dancers = Map.of_pairs(@dancers.map((key, mention) => (key, names.tidy(mention.typed))))
+  dancers = Map.of_pairs(@dancers.map((key, mention) => (key, tidy(mention.typed))))
   Plan { concert, rule_sentences, requests, dancers, roster: @roster }
 }
 
@@ -241,6 +242,6 @@ fn Draft.check_roster(self) {
 // Without a choreographer, "request Reprise: Tidal closes the show" would be about Tidal.
 fn splits_title(choreographer: Str, sentence: Str, title: Str) -> Bool {
   (start, some(rest)) = title.cut(':') else return false
-  names.key(choreographer) == names.key(start)
-    and names.key(sentence).starts_with("{names.key(rest)} ")
+  titles.key(choreographer) == titles.key(start)
+    and titles.key(sentence).starts_with("{titles.key(rest)} ")
 }

@@ -1,8 +1,16 @@
-// Finds where a piece's title ends. README.md gives the rule under "Titles with a colon".
+// Says which titles are the same, and where a title ends.
 import unicode
 import ./quotes { Closing, Style }
+import ./spelling
+
+// Returns a key to compare a title by, or a sentence that has titles in it. A sentence may leave
+// out a title's double quotes, so the key has none.
+pub fn key(text: Str) -> Text {
+  spelling.fold(spelling.without(text, char => quotes.is_double_quote(char)))
+}
 
 // Returns a line's title, and what follows the colon after it. That's none if no colon does.
+// README.md gives this rule under "Titles with a colon".
 pub fn cut(text: Str) -> (Str, Str?) {
   // A title that has a colon goes in double quotes, and only the outer pair is dropped.
   for style in Style.all {

@@ -1,9 +1,14 @@
-// Tests where a title ends and its cast begins.
+// Tests which titles are the same, and where a title ends and its cast begins.
 import server/scenarios
 import ./command { check_refusal, check_report }
 import ./concert { Condition, Piece }
 import ./plan { Error, parse }
 import ./refusals { error_in }
+
+expect key(" Ana \u{a0} MARÍA\t") == key("ana mari\u{301}a")
+expect key("O’Neil\u{200b}") == key("O'Neil")
+expect key("\"Study: Water\"") == key("Study: Water") and key("“Bo” Lee") == key("Bo Lee")
+expect key("Ana") != key("Anna") and key("Jose") != key("José")
 
 test "a second colon can't turn a dancer into part of the title" {
   title = each("Tidal", `"Tidal"`, `"Tidal: Part 1"`)

@@ -1,6 +1,6 @@
 // Reads the sentence of a rule or a request, such as "Tidal opens the second half".
 import ./concert { Concert, Condition, Place, Relation, Section }
-import ./names
+import ./titles
 
 pub type Mistake =
   | no_title
@@ -47,10 +47,10 @@ table words_for(relation: Relation) -> Str {
 
 // A title may have any words in it, so this tries each title that the sentence starts with.
 pub fn read_condition(concert: Concert, sentence: Str) -> Condition {
-  key = names.key(sentence)
+  key = titles.key(sentence)
   var readings = List<Condition>(), mistake = Mistake.no_title, longest_title = 0
   for piece, each_piece in concert.pieces {
-    title = names.key(each_piece.title)
+    title = titles.key(each_piece.title)
     rest = key.strip_prefix("{title} ") else continue
     reading = read_predicate(concert, piece, rest) catch e {
       if title.size > longest_title { (mistake, longest_title) = (e, title.size) }
@@ -88,7 +88,7 @@ fn read_place(concert: Concert, piece: Int, words: Str) -> Place {
 
   for relation in Relation.all {
     title = words.strip_prefix(words_for(relation)) else continue
-    other = concert.pieces.find_where(each_piece => names.key(each_piece.title) == title)
+    other = concert.pieces.find_where(each_piece => titles.key(each_piece.title) == title)
       else fail Mistake.unknown_piece(title)
     if other == piece { fail Mistake.same_piece }
     return :relative(relation, other)
