@@ -27,9 +27,7 @@ pub fn is_one_name(name: Str) -> Bool {
 }
 
 // Taking the end of "Ben Lee, Jr." for a dancer would keep every junior's pieces apart.
-pub fn is_generation(name: Str) -> Bool {
-  dancer_key(name) is "jr" | "jnr" | "sr" | "snr" | "ii" | "iii" | "iv"
-}
+pub fn is_generation(key: Str) -> Bool { key is "jr" | "jnr" | "sr" | "snr" | "ii" | "iii" | "iv" }
 
 // Taking each half of "Smith, Ana" for a dancer would keep every Smith's pieces apart.
 pub fn has_unmatched_quote(name: Str) -> Bool {

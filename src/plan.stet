@@ -151,7 +151,7 @@ fn read_name(typed: Str) -> Name {
     refuse("\"{name}\" doesn't look like one name: list only names, with commas between them")
   }
 
-  if names.is_generation(name) {
+  if names.is_generation(key) {
     refuse("\"{name}\" looks like the end of a name: take out the comma before it")
   }
 

@@ -6,13 +6,16 @@ import unicode
 pub fn tidy(text: Str) -> Text { unicode.words(text).join(" ") }
 
 // Returns the text tidied, in lower case, with plain apostrophes and no invisible characters.
-pub fn fold(text: Str) -> Text {
-  visible = without(text, char => unicode.is_default_ignorable(char))
-  with_plain_apostrophes(caseless(tidy(visible)))
-}
+pub fn fold(text: Str) -> Text { fold_without(text, _ => false) }
 
-pub fn without(text: Str, is_dropped: fn(Char) -> Bool) -> Text {
-  unicode.split_where(text, is_dropped).join("")
+// The same, but it drops some visible characters too.
+pub fn fold_without(text: Str, is_dropped: fn(Char) -> Bool) -> Text {
+  var kept = ""
+  for char in text.chars {
+    if not (unicode.is_default_ignorable(char) or is_dropped(char)) { kept.push_char(char) }
+  }
+
+  with_plain_apostrophes(caseless(tidy(kept)))
 }
 
 // Turkish pairs I with ı and İ with i, where other languages pair I with i. So all four are one.

@@ -6,7 +6,7 @@ import ./spelling
 // Returns a key to compare a title by, or a sentence that has titles in it. A sentence may leave
 // out a title's double quotes, so the key has none.
 pub fn key(text: Str) -> Text {
-  spelling.fold(spelling.without(text, char => quotes.is_double_quote(char)))
+  spelling.fold_without(text, char => quotes.is_double_quote(char))
 }
 
 // Returns a line's title, and what follows the colon after it. That's none if no colon does.
