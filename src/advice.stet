@@ -40,7 +40,7 @@ fn recasting_text(plan: Plan, found: Recasting, indent: Size) -> Text {
     }
     :hopeless([]) => paragraph("Recasting can't help.", indent)
     :hopeless(rules) => paragraph("Recasting can't help, because of:", indent)
-      + rules.map(rule => paragraph("rule: {plan.rule_sentences[rule]}", indent + 2)).join("")
+      + rules.map(rule => paragraph("rule: {plan.rules[rule].sentence}", indent + 2)).join("")
   }
 }
 
@@ -53,7 +53,7 @@ fn overlap_text(plan: Plan, overlap: Overlap, indent: Size) -> Text {
 fn waivers_text(plan: Plan, waivers: [Waiver], indent: Size) -> Text {
   var text = ""
   for waiver in waivers {
-    sentence = plan.rule_sentences[waiver.rule]
+    sentence = plan.rules[waiver.rule].sentence
     text += paragraph("Without the rule \"{sentence}\": {waiver.orders.with_noun("order")}", indent)
   }
 

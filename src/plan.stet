@@ -12,15 +12,17 @@ import ./spelling { tidy }
 import ./titles
 import ./wording
 
+// A rule and a request each keep their sentence as it's typed, for the report.
+pub data Rule { sentence: Text, condition: Condition }
 pub data Request { choreographer: Text, sentence: Text, condition: Condition }
 
 pub data Plan {
   concert: Concert,
-  rule_sentences: List<Text>,  // Each of the concert's rules, as it's typed.
+  rules: List<Rule>,
   requests: List<Request>,
   dancers: Map<Text, Text>,  // The key of each dancer in a piece, and her name as first spelled.
   roster: Map<Text, Text>,   // The same for the roster. It's empty only if the file has none.
-} where rule_sentences.size == concert.rules.size
+} where concert.rules == rules.map(rule => rule.condition)
 
 pub fn Plan.wishes(self) -> List<Condition> { @requests.map(request => request.condition) }
 
@@ -68,13 +70,16 @@ pub fn parse(text: Str) -> Plan {
   var draft = Draft {}
   for index, line in text.lines() {
     line_number = index + 1
-    draft.add_line(line_number, line) catch e { fail Error { line_number, message: e.message } }
+    draft.add_line(line_number, line) catch e { refuse_at(line_number, e.message) }
   }
 
   draft.finish()
 }
 
+// Refuses the line that's being read, whose number `parse` adds.
 fn refuse(message: Str) -> never { fail BadLine { message } }
+
+fn refuse_at(line_number: Int?, message: Str) -> never { fail Error { line_number, message } }
 
 fn Draft.add_line(edit self, line_number: Int, typed: Str) {
   // Refusing these also makes every name safe to print.
@@ -186,43 +191,24 @@ fn Draft.add_request(edit self, line_number: Int, text: Str) {
 fn Draft.finish(self) -> Plan {
   claim if succeeds { keeps_to_roster(result.concert.pieces, result.roster) }
 
-  if @pieces.is_empty() {
-    fail Error { line_number: none, message: "there are no pieces" }
-  }
-
-  if @intermission is some(intermission) and not (0 < intermission.after < @pieces.size) {
-    fail Error {
-      line_number: intermission.line_number,
-      message: "the intermission has to come between two pieces, and the show has {@pieces.size}",
-    }
-  }
-
+  if @pieces.is_empty() { refuse_at(none, "there are no pieces") }
+  @check_intermission()
   @check_roster()
+
   var concert = Concert { pieces: @pieces, intermission: @intermission?.after, rules: [] }
-  var rule_sentences = List<Text>(), requests = List<Request>()
-  for sentence in @sentences {
-    if sentence.choreographer is some(name)
-        and @pieces.any(piece => splits_title(name, sentence.text, piece.title)) {
-      fail Error {
-        line_number: sentence.line_number,
-        message: "\"{name}\" may be part of a title: expected \"request CHOREOGRAPHER: SENTENCE\"",
-      }
-    }
-
-    condition = wording.read_condition(concert, sentence.text) catch mistake {
-      fail Error { line_number: sentence.line_number, message: mistake.message() }
-    }
-
-    if sentence.choreographer is some(choreographer) {
-      requests.push(Request { choreographer, sentence: sentence.text, condition })
-    } else {
-      concert.rules.push(condition)
-      rule_sentences.push(sentence.text)
-    }
-  }
-
+  (rules, requests) = read_sentences(concert, @sentences)
+  concert.rules = rules.map(rule => rule.condition)
   dancers = Map.of_pairs(@dancers.map((key, mention) => (key, tidy(mention.typed))))
-  Plan { concert, rule_sentences, requests, dancers, roster: @roster }
+  Plan { concert, rules, requests, dancers, roster: @roster }
+}
+
+fn Draft.check_intermission(self) {
+  if @intermission is some(intermission) and not (0 < intermission.after < @pieces.size) {
+    refuse_at(
+      intermission.line_number,
+      "the intermission has to come between two pieces, and the show has {@pieces.size}",
+    )
+  }
 }
 
 fn Draft.check_roster(self) {
@@ -231,11 +217,37 @@ fn Draft.check_roster(self) {
   if @roster.is_empty() { return }
   for key, mention in @dancers {
     if not @roster.has(key) {
-      fail Error {
-        line_number: mention.line_number,
-        message: "\"{mention.typed}\" isn't on the roster",
-      }
+      refuse_at(mention.line_number, "\"{mention.typed}\" isn't on the roster")
     }
+  }
+}
+
+// Rules and requests are read together, so that the error is the first one in the file.
+fn read_sentences(concert: Concert, typed: [Sentence]) -> (List<Rule>, List<Request>) {
+  var rules = List<Rule>(), requests = List<Request>()
+  for sentence in typed {
+    sentence.check_choreographer(concert.pieces)
+    condition = wording.read_condition(concert, sentence.text) catch mistake {
+      refuse_at(sentence.line_number, mistake.message())
+    }
+
+    if sentence.choreographer is some(choreographer) {
+      requests.push(Request { choreographer, sentence: sentence.text, condition })
+    } else {
+      rules.push(Rule { sentence: sentence.text, condition })
+    }
+  }
+
+  (rules, requests)
+}
+
+fn Sentence.check_choreographer(self, pieces: [Piece]) {
+  name = @choreographer else return
+  if pieces.any(piece => splits_title(name, @text, piece.title)) {
+    refuse_at(
+      @line_number,
+      "\"{name}\" may be part of a title: expected \"request CHOREOGRAPHER: SENTENCE\"",
+    )
   }
 }
 

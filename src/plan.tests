@@ -19,6 +19,7 @@ const every_kind_of_line = """
 
 test "every kind of line is read" {
   ending = each("\n", "\r\n")
+  kept_apart = Condition { piece: 0, place: :relative(:next_to, 1), is_wanted: false }
   expect parse(every_kind_of_line.replace("\n", ending)) == Plan {
     concert: Concert {
       pieces: [
@@ -27,9 +28,9 @@ test "every kind of line is read" {
         Piece { title: "Film", cast: Set() },
       ],
       intermission: 1,
-      rules: [Condition { piece: 0, place: :relative(:next_to, 1), is_wanted: false }],
+      rules: [kept_apart],
     },
-    rule_sentences: ["Study #2: Water is not next to Ember"],
+    rules: [Rule { sentence: "Study #2: Water is not next to Ember", condition: kept_apart }],
     requests: [
       Request {
         choreographer: "Maya Okafor",
@@ -101,6 +102,14 @@ test "there's at most one intermission, and it's between two pieces" {
   expect error_in("intermission after A") == "3: expected \"intermission after NUMBER\""
   expect error_in("intermission after 1\nintermission after 1")
     == "4: the show already has an intermission"
+}
+
+test "the intermission is checked first, then the roster, and then each sentence in turn" {
+  (rule, request) = ("rule: A is before C", "request Maya: A is before D")
+  expect error_in("{rule}\n{request}") == "3: there's no piece called \"c\""
+  expect error_in("{request}\n{rule}") == "3: there's no piece called \"d\""
+  expect error_in("{rule}\nroster: Ana") == "2: {refusals.not_on_roster("Ben")}"
+  expect error_in("{rule}\nroster: Ana\nintermission after 2").starts_with("5: the intermission")
 }
 
 test "a concert has from one to sixteen pieces" {
