@@ -4,13 +4,14 @@ import unicode
 import ./advice
 import ./concert { Concert }
 import ./costs
-import ./layout { Column, name_list }
+import ./layout { Column }
 import ./meaning { is_square, leaves_time_to_change, meets, order_count, works }
 import ./orders { Orders }
 import ./percentages { adds_up, are_close }
 import ./plan { Plan, keeps_to_roster }
 import ./programs { Sampling }
 import ./requests { cell_with, orders_with }
+import ./summary
 
 // What the grid is printed in.
 pub table Unit | heading: Str {
@@ -120,7 +121,7 @@ pub fn write(plan: Plan, sampling: Sampling, unit: Unit, add: fn([u8]) fails io.
   concert = plan.concert
   possible = orders.count(concert)
   var counts = counts_before_requests(concert, possible)
-  add(summary(plan))
+  add(summary.write(plan))
 
   // Every request would be impossible here, through no fault of its own.
   if possible == 0 {
@@ -149,38 +150,6 @@ pub fn write(plan: Plan, sampling: Sampling, unit: Unit, add: fn([u8]) fails io.
 
   add(grid(concert, cells, unit, numbers))
   programs.write(concert, counted, sampling, add)
-}
-
-fn summary(plan: Plan) -> Text {
-  pieces = plan.concert.pieces
-  pause = if plan.concert.intermission is some(after) {
-    "an intermission after slot {after}"
-  } else {
-    "no intermission"
-  }
-
-  "{pieces.size.with_noun("piece")}, {plan.dancers.size.with_noun("dancer")} and {pause}.\n"
-    + names_to_check(plan)
-    + pieces_to_check(plan.concert)
-}
-
-// Without a roster, a misspelled dancer counts as someone else, who's often in only one piece.
-fn names_to_check(plan: Plan) -> Text {
-  if plan.roster.is_empty() {
-    pieces = plan.concert.pieces
-    once = plan.dancers.filter((key, _) => pieces.count(piece => piece.cast.has(key)) == 1)
-    name_list("In only one piece (check the spelling)", once.values())
-  } else {
-    uncast = plan.roster.filter((key, _) => not plan.dancers.has(key))
-    name_list("On the roster but in no piece", uncast.values())
-  }
-}
-
-// A piece with no cast may be a film. But a heading or an unfinished line looks the same, and would
-// seem to give the dancers on either side time to change.
-fn pieces_to_check(concert: Concert) -> Text {
-  uncast = concert.pieces.filter(piece => piece.cast.is_empty())
-  uncast.map(piece => "A piece with no cast: {piece.title}\n").join("")
 }
 
 fn counts_before_requests(concert: Concert, possible: Int) -> List<(Int, Text)> {
