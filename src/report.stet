@@ -1,9 +1,9 @@
 // Words the report. People count slots from 1.
 import io
-import unicode
 import ./advice
 import ./concert { Concert }
 import ./costs
+import ./counts { WithRequests }
 import ./layout { Column }
 import ./meaning { is_square, leaves_time_to_change, meets, order_count, works }
 import ./orders { Orders }
@@ -85,26 +85,24 @@ pub fn write(plan: Plan, sampling: Sampling, unit: Unit, add: fn([u8]) fails io.
 
   // The counts go on from the one for the casts alone, by the one with the rules, to that same
   // total, or zero if no order works.
-  claim if succeeds { count_table called }
-  claim before count_table(counts) {
-    counts.get(1) is some((count, _))
-      and count == order_count(Concert { ..plan.concert, rules: [] })
+  claim if succeeds { counts.write called }
+  claim before counts.write(shown) {
+    shown.with_time_to_change == order_count(Concert { ..plan.concert, rules: [] })
   }
 
-  claim before count_table(counts) {
+  claim before counts.write(shown) {
     plan.concert.rules.is_empty()
-      or (counts.get(2) is some((count, _)) and count == order_count(plan.concert))
+      or (shown.with_rules is some(row) and row.orders == order_count(plan.concert))
   }
 
-  claim before count_table(counts) {
-    counts.last() is some((total, _))
-      and if order_count(plan.concert) == 0 {
-        total == 0
-      } else {
-        any requests.decide(_, _) returned ruling {
-          total == orders_with(plan.concert, wishes, ruling.granted)
-        }
+  claim before counts.write(shown) {
+    if order_count(plan.concert) == 0 {
+      shown.total() == 0
+    } else {
+      any requests.decide(_, _) returned ruling {
+        shown.total() == orders_with(plan.concert, wishes, ruling.granted)
       }
+    }
   }
 
   // The report only stops short when no order works.
@@ -120,12 +118,12 @@ pub fn write(plan: Plan, sampling: Sampling, unit: Unit, add: fn([u8]) fails io.
 
   concert = plan.concert
   possible = orders.count(concert)
-  var counts = counts_before_requests(concert, possible)
+  var tally = counts.before_requests(concert, possible)
   add(summary.write(plan))
 
   // Every request would be impossible here, through no fault of its own.
   if possible == 0 {
-    add(count_table(counts))
+    add(counts.write(tally))
     add("\nNo order works, even without requests. Change a cast, a rule or the intermission.\n")
     add(advice.write(plan, none, indent: 0))
     return
@@ -136,11 +134,14 @@ pub fn write(plan: Plan, sampling: Sampling, unit: Unit, add: fn([u8]) fails io.
   counted = Orders.of(agreed)
   proof requests.with_no_requests(concert, wishes)
   if not plan.requests.is_empty() {
-    granted = "{ruling.granted.size} of {plan.requests.size.with_noun("request")} granted"
-    counts.push((counted.total(), "and with {granted}"))
+    tally.with_requests = WithRequests {
+      orders: counted.total(),
+      granted: ruling.granted.size,
+      asked: plan.requests.size,
+    }
   }
 
-  add(count_table(counts))
+  add(counts.write(tally))
   if not plan.requests.is_empty() { add(costs.write(plan, ruling, possible, counted.total())) }
   cells = counted.grid()
   numbers = match unit {
@@ -150,31 +151,6 @@ pub fn write(plan: Plan, sampling: Sampling, unit: Unit, add: fn([u8]) fails io.
 
   add(grid(concert, cells, unit, numbers))
   programs.write(concert, counted, sampling, add)
-}
-
-fn counts_before_requests(concert: Concert, possible: Int) -> List<(Int, Text)> {
-  proved require possible == order_count(concert)
-  claim result.get(1) is some((count, _)) and count == order_count(Concert { ..concert, rules: [] })
-  claim result.last() is some((count, _)) and count == possible
-  claim concert.rules.is_empty() or result.size == 3
-
-  var in_all = 1
-  for choices in 1..=concert.pieces.size { in_all *= choices }
-  var counts: List<(Int, Text)> = [
-    (in_all, "in all"),
-    (orders.count(Concert { ..concert, rules: [] }), "with time for every costume change"),
-  ]
-
-  if not concert.rules.is_empty() {
-    counts.push((possible, "and with {concert.rules.size.with_noun("rule")}"))
-  }
-
-  counts
-}
-
-fn count_table(counts: [(Int, Text)]) -> Text {
-  rows: List<List<Text>> = counts.map(((count, label)) => [count.with_commas(), label])
-  "\nORDERS\n" + unicode.format_table(rows, [:right, :left])
 }
 
 // `numbers` are the counts in the chosen unit. The totals are added up from the cells, so that a
