@@ -4,6 +4,7 @@
 import cli
 import io
 import system
+import ./grid_text { Unit }
 import ./plan
 import ./programs { Sampling }
 import ./report
@@ -53,7 +54,7 @@ fn main() -> u8 {
   }
 
   sampling = Sampling { count: options.samples, seed: options.seed }
-  unit: report.Unit = if options.percent { :percent } else { :count }
+  unit: Unit = if options.percent { :percent } else { :count }
   io.with_stdout(add => report.write(given, sampling, unit, add)) catch e {
     return io.report(3, "running-orders: the report is incomplete: {e}")
   }

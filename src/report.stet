@@ -1,23 +1,17 @@
-// Words the report. People count slots from 1.
+// Runs the whole report: it counts the orders, has the requests judged, and hands each answer to
+// the module that words it.
 import io
 import ./advice
 import ./concert { Concert }
 import ./costs
 import ./counts { WithRequests }
-import ./layout { Column }
+import ./grid_text { Unit }
 import ./meaning { is_square, leaves_time_to_change, meets, order_count, works }
 import ./orders { Orders }
-import ./percentages { adds_up, are_close }
 import ./plan { Plan, keeps_to_roster }
 import ./programs { Sampling }
 import ./requests { cell_with, orders_with }
 import ./summary
-
-// What the grid is printed in.
-pub table Unit | heading: Str {
-  count        | "ORDERS WITH EACH PIECE IN EACH SLOT"
-  percent      | "SHARE OF ORDERS WITH EACH PIECE IN EACH SLOT"
-}
 
 pub fn write(plan: Plan, sampling: Sampling, unit: Unit, add: fn([u8]) fails io.Error) {
   // With a roster, there's a report only if every name in every cast is on it.
@@ -59,7 +53,7 @@ pub fn write(plan: Plan, sampling: Sampling, unit: Unit, add: fn([u8]) fails io.
 
   // The grid is that of the orders which meet the granted requests, and every row and column sums
   // to the number of those.
-  claim before grid(concert, rows, _, _) {
+  claim before grid_text.write(concert, rows, _, _) {
     identical(concert, plan.concert)
       and is_square(rows, concert.pieces.size)
       and any requests.decide(_, _) returned ruling {
@@ -72,14 +66,10 @@ pub fn write(plan: Plan, sampling: Sampling, unit: Unit, add: fn([u8]) fails io.
       }
   }
 
-  // It's in the unit that was asked for. Each percentage is less than a point from the exact share,
-  // and they sum to 100 in every row and column.
-  claim before grid(_, rows, shown_in, shown) {
-    shown_in == unit and match unit {
-      :count => shown == rows
-      :percent => adds_up(shown, 100) and any requests.decide(_, _) returned ruling {
-        are_close(shown, rows, orders_with(plan.concert, wishes, ruling.granted))
-      }
+  // It's in the unit that was asked for, and any percentages are shares of that same number.
+  claim before grid_text.write(_, _, total, shown_in) {
+    shown_in == unit and any requests.decide(_, _) returned ruling {
+      total == orders_with(plan.concert, wishes, ruling.granted)
     }
   }
 
@@ -107,7 +97,9 @@ pub fn write(plan: Plan, sampling: Sampling, unit: Unit, add: fn([u8]) fails io.
 
   // The report only stops short when no order works.
   claim if succeeds and order_count(plan.concert) > 0 {
-    grid called and programs.write called and (plan.requests.is_empty() or costs.write called)
+    grid_text.write called
+      and programs.write called
+      and (plan.requests.is_empty() or costs.write called)
   }
 
   // Then it gives advice on this concert's rules alone.
@@ -143,43 +135,6 @@ pub fn write(plan: Plan, sampling: Sampling, unit: Unit, add: fn([u8]) fails io.
 
   add(counts.write(tally))
   if not plan.requests.is_empty() { add(costs.write(plan, ruling, possible, counted.total())) }
-  cells = counted.grid()
-  numbers = match unit {
-    :count => copy cells
-    :percent => percentages.of(cells, counted.total())
-  }
-
-  add(grid(concert, cells, unit, numbers))
+  add(grid_text.write(concert, counted.grid(), counted.total(), unit))
   programs.write(concert, counted, sampling, add)
-}
-
-// `numbers` are the counts in the chosen unit. The totals are added up from the cells, so that a
-// reader can check them against the count.
-fn grid(concert: Concert, counts: [List<Int>], unit: Unit, numbers: [List<Int>]) -> Text {
-  var columns = List<Column>()
-  for slot in 0..counts.size {
-    var cells: List<Text> = ["Slot {slot + 1}"]
-    for piece, row in counts { cells.push(cell_text(unit, row[slot], numbers[piece][slot])) }
-    cells.push(unit.text(numbers.sum(row => row[slot])))
-    columns.push(Column { cells, starts_group: concert.intermission == slot })
-  }
-
-  row_totals = numbers.map(row => unit.text(row.sum()))
-  columns.push(Column { cells: ["Total"] + row_totals + [""] })
-  labels = ["Piece"] + concert.pieces.map(piece => piece.title) + ["Total"]
-  "\n{unit.heading}\n" + layout.wide_table(labels, columns)
-}
-
-// A rare cell may round to 0%, so one that never happens has its own mark.
-fn cell_text(unit: Unit, count: Int, number: Int) -> Text {
-  claim if unit is :percent { (result == "-") == (count == 0) }
-
-  if unit is :percent and count == 0 { "-" } else { unit.text(number) }
-}
-
-fn Unit.text(self, number: Int) -> Text {
-  match self {
-    :count => number.with_commas()
-    :percent => "{number}%"
-  }
 }
