@@ -3,11 +3,11 @@
 import io
 import ./advice
 import ./concert { Concert }
-import ./costs
 import ./counts { WithRequests }
 import ./grid_text { Unit }
 import ./meaning { is_square, leaves_time_to_change, meets, order_count, works }
 import ./orders { Orders }
+import ./outcomes
 import ./plan { Plan, keeps_to_roster }
 import ./programs { Sampling }
 import ./requests { cell_with, orders_with }
@@ -47,7 +47,7 @@ pub fn write(plan: Plan, sampling: Sampling, unit: Unit, add: fn([u8]) fails io.
     identical(concert, plan.concert) and asked == wishes
   }
 
-  claim before costs.write(reported, ruling, _, _) {
+  claim before outcomes.write(reported, ruling, _, _) {
     identical(reported, plan) and any requests.decide(_, _) returned decided { decided == ruling }
   }
 
@@ -99,7 +99,7 @@ pub fn write(plan: Plan, sampling: Sampling, unit: Unit, add: fn([u8]) fails io.
   claim if succeeds and order_count(plan.concert) > 0 {
     grid_text.write called
       and programs.write called
-      and (plan.requests.is_empty() or costs.write called)
+      and (plan.requests.is_empty() or outcomes.write called)
   }
 
   // Then it gives advice on this concert's rules alone.
@@ -134,7 +134,7 @@ pub fn write(plan: Plan, sampling: Sampling, unit: Unit, add: fn([u8]) fails io.
   }
 
   add(counts.write(tally))
-  if not plan.requests.is_empty() { add(costs.write(plan, ruling, possible, counted.total())) }
+  if not plan.requests.is_empty() { add(outcomes.write(plan, ruling, possible, counted.total())) }
   add(grid_text.write(concert, counted.grid(), counted.total(), unit))
   programs.write(concert, counted, sampling, add)
 }

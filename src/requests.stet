@@ -1,5 +1,5 @@
-// Decides which requests are granted, and works out what each costs. A request is named by its
-// position in the list, and an earlier one wins when two can't both be met.
+// Decides which requests are granted, and counts the orders that meet them. A request is named by
+// its position in the list, and an earlier one wins when two can't both be met.
 import ./concert { Concert, Condition }
 import ./meaning { cell_count, lineups, meets, order_count, works }
 import ./orders
