@@ -10,7 +10,7 @@ import ./concert { Concert, Condition, Piece, max_pieces }
 import ./names
 import ./spelling { tidy }
 import ./titles
-import ./wording
+import ./sentences
 
 // A rule and a request each keep their sentence as it's typed, for the report.
 pub data Rule { sentence: Text, condition: Condition }
@@ -227,7 +227,7 @@ fn read_sentences(concert: Concert, typed: [Sentence]) -> (List<Rule>, List<Requ
   var rules = List<Rule>(), requests = List<Request>()
   for sentence in typed {
     sentence.check_choreographer(concert.pieces)
-    condition = wording.read_condition(concert, sentence.text) catch mistake {
+    condition = sentences.read_condition(concert, sentence.text) catch mistake {
       refuse_at(sentence.line_number, mistake.message())
     }
 
