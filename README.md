@@ -230,7 +230,7 @@ grids, samples and costs "after the others" at sixteen pieces. It also follows t
 runs the command again.
 
 For the proofs, src/meaning.stet defines an order that works, and counts them by trying every
-lineup. src/requests.stet has the definitions for requests, src/recasting.stet and src/remedies.stet
+sequence of pieces. src/requests.stet has the definitions for requests, src/recasting.stet and src/remedies.stet
 for advice, and src/percentages.stet for `--percent`.
 
 ## What goes unnoticed

@@ -116,16 +116,16 @@ pub spec fn dances_in(concert: Concert, dancer: Text, piece: Int) -> Bool {
 }
 
 // Every way to fill `length` slots from `pieces` pieces, even those that use a piece twice.
-pub spec fn lineups(pieces: Int, length: Int) -> List<List<Int>> {
+pub spec fn sequences(pieces: Int, length: Int) -> List<List<Int>> {
   decreases length
 
   if length <= 0 { return [[]] }
-  rests = lineups(pieces, length - 1)
+  rests = sequences(pieces, length - 1)
   range_list(0, pieces).flat_map(first => rests.map(rest => [first] + rest))
 }
 
 pub spec fn order_count(concert: Concert) -> Int {
-  lineups(concert.pieces.size, concert.pieces.size).count(order => works(concert, order))
+  sequences(concert.pieces.size, concert.pieces.size).count(order => works(concert, order))
 }
 
 pub spec fn puts(concert: Concert, order: [Int], piece: Int, slot: Int) -> Bool {
@@ -135,7 +135,7 @@ pub spec fn puts(concert: Concert, order: [Int], piece: Int, slot: Int) -> Bool 
 // The number of orders that work, and put this piece in this slot.
 pub spec fn cell_count(concert: Concert, piece: Int, slot: Int) -> Int {
   size = concert.pieces.size
-  lineups(size, size).count(order => puts(concert, order, piece, slot))
+  sequences(size, size).count(order => puts(concert, order, piece, slot))
 }
 
 pub spec fn is_square(grid: [List<Int>], size: Int) -> Bool {
@@ -146,5 +146,5 @@ pub spec fn is_square(grid: [List<Int>], size: Int) -> Bool {
 pub proof fn zero_means_none(concert: Concert, order: [Int]) {
   claim if order_count(concert) == 0 { not works(concert, order) }
 
-  if works(concert, order) { is_a_lineup(concert.pieces.size, order) }
+  if works(concert, order) { is_a_sequence(concert.pieces.size, order) }
 }

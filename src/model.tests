@@ -6,7 +6,8 @@ import ./concert { Concert, Condition, Piece, Place, Relation, Section }
 type Index = Int where 0 <= it < 6
 type Dancer = ana | ben | cleo | dev | eli | fay
 
-pub type Wish =
+// A generated rule or request, which `Sketch.conditions` fits to a concert.
+pub type ConditionSketch =
   | slots(piece: Index, first: Index, length: Index, is_wanted: Bool)
   | section(piece: Index, Spot, Section, is_wanted: Bool)
   | relative(piece: Index, Relation, other: Index, is_wanted: Bool)
@@ -17,7 +18,7 @@ pub data Sketch { last_piece: Index, roles: List<(Dancer, Index)>, intermission:
 
 pub fn Sketch.size(self) -> Int { @last_piece + 1 }
 
-pub fn Sketch.concert(self, rules: [Wish]) -> Concert {
+pub fn Sketch.concert(self, rules: [ConditionSketch]) -> Concert {
   var pieces = List.filled_by(@size(), piece => Piece { title: "P{piece}", cast: Set() })
   for (dancer, piece) in @roles {
     if piece < pieces.size { pieces[piece].cast.add(dancer.name) }
@@ -28,10 +29,10 @@ pub fn Sketch.concert(self, rules: [Wish]) -> Concert {
 }
 
 // A concert's file can't relate a piece to itself, or name a half if there's no intermission.
-pub fn Sketch.conditions(self, wishes: [Wish]) -> List<Condition> {
+pub fn Sketch.conditions(self, sketched: [ConditionSketch]) -> List<Condition> {
   var conditions = List<Condition>()
-  for wish in wishes {
-    match wish {
+  for condition in sketched {
+    match condition {
       :slots(piece, from, length, is_wanted) => {
         first = from % @size()
         last = min(first + length, @last_piece)

@@ -1,9 +1,12 @@
 import ./concert { Condition }
-import ./model { Sketch, Wish, concert_of, solos, working_orders }
+import ./model { Sketch, ConditionSketch, concert_of, solos, working_orders }
 
 const sixteen_factorial = 20_922_789_888_000
 
-test "the count is the number of orders that the model lists" (sketch: Sketch, rules: List<Wish>) {
+test "the count is the number of orders that the model lists" (
+  sketch: Sketch,
+  rules: List<ConditionSketch>,
+) {
   // Many rules at once seldom leave an order, so try the first few as well.
   concert = sketch.concert(rules.first_items(each(0, 1, 2, 3, rules.size)))
   expect count(concert) == working_orders(concert).size
@@ -39,7 +42,10 @@ test "sixteen pieces have the counts that are known for them" {
   expect count(concert_of(chain.map(cast => cast[..]))) == 2_806_878_055_610
 }
 
-test "the grid counts the model's orders, cell by cell" (sketch: Sketch, rules: List<Wish>) {
+test "the grid counts the model's orders, cell by cell" (
+  sketch: Sketch,
+  rules: List<ConditionSketch>,
+) {
   concert = sketch.concert(rules.first_items(each(0, 1, 2, 3)))
   listed = working_orders(concert)
   expect Orders.of(concert).grid() == List.filled_by(
@@ -60,7 +66,7 @@ test "at sixteen pieces, every row and column sums to the total" {
   }
 }
 
-test "the ranks give exactly the model's orders" (sketch: Sketch, rules: List<Wish>) {
+test "the ranks give exactly the model's orders" (sketch: Sketch, rules: List<ConditionSketch>) {
   concert = sketch.concert(rules.first_items(each(0, 1, 2, 3)))
   counted = Orders.of(concert)
   expect List.filled_by(counted.total(), rank => counted.at(rank)) == working_orders(concert)

@@ -1,5 +1,5 @@
 import ./concert { Condition }
-import ./model { Sketch, Wish, concert_of, lineups_keeping_rules, working_orders }
+import ./model { Sketch, ConditionSketch, concert_of, lineups_keeping_rules, working_orders }
 
 fn clash_total(overlaps: [Overlap]) -> Int { overlaps.sum(overlap => overlap.dancers.size) }
 
@@ -21,7 +21,10 @@ test "it's the clashes that are fewest, and not the pairs of pieces" {
   expect fewest_clashes(show) == [overlap(0, 3, "a"), overlap(1, 2, "e")]
 }
 
-test "no lineup in the model's list has fewer clashes" (sketch: Sketch, rules: List<Wish>) {
+test "no lineup in the model's list has fewer clashes" (
+  sketch: Sketch,
+  rules: List<ConditionSketch>,
+) {
   concert = sketch.concert(rules.first_items(each(0, 1, 3)))
   expect fewest_clashes(concert).map(found => clash_total(found))
     == lineups_keeping_rules(concert).map(lineup => model.clashes(concert, lineup)).min()
@@ -29,7 +32,7 @@ test "no lineup in the model's list has fewer clashes" (sketch: Sketch, rules: L
 
 test "taking each listed dancer out of either piece leaves an order" (
   sketch: Sketch,
-  rules: List<Wish>,
+  rules: List<ConditionSketch>,
   from_first: [Bool; 7],
 ) {
   var concert = sketch.concert(rules.first_items(each(0, 1, 3)))

@@ -1,6 +1,6 @@
 // Finds changes of which each alone would leave an order, where none works.
 import ./concert { Concert, Condition }
-import ./meaning { has_no_dancers, is_lineup, lineups, meets, order_count, same_slots, works }
+import ./meaning { has_no_dancers, is_lineup, sequences, meets, order_count, same_slots, works }
 import ./orders
 import ./recasting { Overlap, are_fewest, has_no_lineup }
 import ./requests { apart_from, orders_with, suits }
@@ -118,13 +118,13 @@ fn DeadEnd.blamed_rules(self) -> List<Int> {
   claim are_blamed(self, result)
 
   bare = Concert { ..@concert.without_casts(), rules: [] }
-  conditions = List.filled_by(@concert.rules.size, index => index)
-  (rules, request) = (conditions[..@rule_count], conditions[@rule_count..])
+  positions = List.filled_by(@concert.rules.size, index => index)
+  (rule_positions, request_positions) = (positions[..@rule_count], positions[@rule_count..])
 
-  prove stands_for(self, bare, request)
-  prove not leaves_a_lineup(self, rules)
-  blamed = requests.find_rivals(bare, @concert.rules, rules, request)
-  proof counts_lineups(self, bare, request, blamed)
+  prove stands_for(self, bare, request_positions)
+  prove not leaves_a_lineup(self, rule_positions)
+  blamed = requests.find_rivals(bare, @concert.rules, rule_positions, request_positions)
+  proof counts_lineups(self, bare, request_positions, blamed)
 
   blamed
 }

@@ -1,9 +1,9 @@
 import ./concert { Condition }
-import ./model { Sketch, Wish, concert_of, lineups_keeping_rules, solos, working_orders }
+import ./model { Sketch, ConditionSketch, concert_of, lineups_keeping_rules, solos, working_orders }
 
 // The last condition is tried both as a rule and as the request.
-fn dead_end_of(sketch: Sketch, wishes: [Wish]) -> DeadEnd {
-  concert = sketch.concert(wishes.first_items(each(1, 3, 7)))
+fn dead_end_of(sketch: Sketch, sketched: [ConditionSketch]) -> DeadEnd {
+  concert = sketch.concert(sketched.first_items(each(1, 3, 7)))
   DeadEnd { concert, rule_count: concert.rules.size - min(each(0, 1), concert.rules.size) }
 }
 
@@ -16,9 +16,9 @@ fn has_lineup(dead_end: DeadEnd, chosen: [Int]) -> Bool {
 
 test "rules are blamed just when they leave no lineup, and none needlessly" (
   sketch: Sketch,
-  wishes: List<Wish>,
+  sketched: List<ConditionSketch>,
 ) {
-  dead_end = dead_end_of(sketch, wishes)
+  dead_end = dead_end_of(sketch, sketched)
   match dead_end.recasting() {
     :clear(_) => {
       expect not lineups_keeping_rules(dead_end.concert).is_empty()
@@ -39,9 +39,9 @@ test "of two sets of rules that could be blamed, the earlier is" {
 
 test "the waivers are those that the model finds, rule by rule" (
   sketch: Sketch,
-  wishes: List<Wish>,
+  sketched: List<ConditionSketch>,
 ) {
-  dead_end = dead_end_of(sketch, wishes)
+  dead_end = dead_end_of(sketch, sketched)
   var expected = List<Waiver>()
   for rule in 0..dead_end.rule_count {
     var eased = copy dead_end.concert
@@ -55,9 +55,9 @@ test "the waivers are those that the model finds, rule by rule" (
 
 test "the shift is the first that works, going outward and trying the earlier side first" (
   sketch: Sketch,
-  wishes: List<Wish>,
+  sketched: List<ConditionSketch>,
 ) {
-  concert = sketch.concert(wishes.first_items(each(0, 1, 3)))
+  concert = sketch.concert(sketched.first_items(each(0, 1, 3)))
   size = concert.pieces.size
   (low, high) = if concert.intermission is some(at) {
     (at - 1, at + 1)

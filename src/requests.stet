@@ -1,7 +1,7 @@
 // Decides which requests are granted, and counts the orders that meet them. A request is named by
 // its position in the list, and an earlier one wins when two can't both be met.
 import ./concert { Concert, Condition }
-import ./meaning { cell_count, lineups, meets, order_count, works }
+import ./meaning { cell_count, sequences, meets, order_count, works }
 import ./orders
 
 part proofs/requests
@@ -29,7 +29,7 @@ pub spec fn suits(concert: Concert, wishes: [Condition], chosen: [Int], order: [
 
 pub spec fn orders_with(concert: Concert, wishes: [Condition], chosen: [Int]) -> Int {
   size = concert.pieces.size
-  lineups(size, size).count(order => suits(concert, wishes, chosen, order))
+  sequences(size, size).count(order => suits(concert, wishes, chosen, order))
 }
 
 // The number of those orders that put this piece in this slot.
@@ -41,7 +41,7 @@ pub spec fn cell_with(
   slot: Int,
 ) -> Int {
   size = concert.pieces.size
-  lineups(size, size)
+  sequences(size, size)
     .count(order => suits(concert, wishes, chosen, order) and order.get(slot) == piece)
 }
 

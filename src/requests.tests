@@ -1,4 +1,4 @@
-import ./model { Sketch, Wish, concert_of, solos, working_orders }
+import ./model { Sketch, ConditionSketch, concert_of, solos, working_orders }
 
 fn in_slots(piece: Int, first: Int, last: Int) -> Condition {
   Condition { piece, place: :slots(first, last) }
@@ -36,7 +36,7 @@ test "only the requests that take part in a conflict are blamed" {
   expect decide(concert_of(solos()[..6]), wishes).outcomes[5].verdict == :blocked([0, 2, 4])
 }
 
-test "verdicts and costs agree with the model" (sketch: Sketch, asked: List<Wish>) {
+test "verdicts and costs agree with the model" (sketch: Sketch, asked: List<ConditionSketch>) {
   show = sketch.concert([])
   wishes = sketch.conditions(asked.first_items(10))
   listed = working_orders(show)

@@ -3,7 +3,7 @@ part of meaning
 
 pub spec fn cell_from(concert: Concert, start: [Int], piece: Int, slot: Int) -> Int {
   size = concert.pieces.size
-  lineups(size, size - start.size).count(rest => puts(concert, start + rest, piece, slot))
+  sequences(size, size - start.size).count(rest => puts(concert, start + rest, piece, slot))
 }
 
 pub proof fn cell_by_next(concert: Concert, start: [Int], piece: Int, slot: Int) {
@@ -13,7 +13,7 @@ pub proof fn cell_by_next(concert: Concert, start: [Int], piece: Int, slot: Int)
   claim cell_from(concert, start, piece, slot)
     == range_list(0, size).sum(next => cell_from(concert, start + [next], piece, slot))
 
-  spec rests = lineups(size, size - start.size - 1)
+  spec rests = sequences(size, size - start.size - 1)
 
   count_by_first(
     size,
@@ -65,7 +65,7 @@ proof fn row_sum(concert: Concert, piece: Int) {
   spec size = concert.pieces.size
   claim range_list(0, size).sum(slot => cell_count(concert, piece, slot)) == order_count(concert)
 
-  prove every order in lineups(size, size) {
+  prove every order in sequences(size, size) {
     range_list(0, size).sum(slot => Int(puts(concert, order, piece, slot)))
       == Int(works(concert, order))
   } by {
@@ -73,7 +73,7 @@ proof fn row_sum(concert: Concert, piece: Int) {
   }
 
   sum_by_rows_or_columns(
-    lineups(size, size),
+    sequences(size, size),
     range_list(0, size),
     (order, slot) => Int(puts(concert, order, piece, slot)),
     order => Int(works(concert, order)),
@@ -87,7 +87,7 @@ proof fn column_sum(concert: Concert, slot: Int) {
   spec size = concert.pieces.size
   claim range_list(0, size).sum(piece => cell_count(concert, piece, slot)) == order_count(concert)
 
-  prove every order in lineups(size, size) {
+  prove every order in sequences(size, size) {
     range_list(0, size).sum(piece => Int(puts(concert, order, piece, slot)))
       == Int(works(concert, order))
   } by {
@@ -95,7 +95,7 @@ proof fn column_sum(concert: Concert, slot: Int) {
   }
 
   sum_by_rows_or_columns(
-    lineups(size, size),
+    sequences(size, size),
     range_list(0, size),
     (order, piece) => Int(puts(concert, order, piece, slot)),
     order => Int(works(concert, order)),

@@ -3,18 +3,18 @@ part of meaning
 
 pub spec fn count_from(concert: Concert, start: [Int]) -> Int {
   size = concert.pieces.size
-  lineups(size, size - start.size).count(rest => works(concert, start + rest))
+  sequences(size, size - start.size).count(rest => works(concert, start + rest))
 }
 
-pub proof fn is_a_lineup(pieces: Int, order: [Int]) {
+pub proof fn is_a_sequence(pieces: Int, order: [Int]) {
   require every piece in order { 0 <= piece < pieces }
   decreases order.size
-  claim lineups(pieces, order.size).has(order)
+  claim sequences(pieces, order.size).has(order)
 
   if order.size > 0 {
-    is_a_lineup(pieces, order[1..])
+    is_a_sequence(pieces, order[1..])
     prove [order[0]] + order[1..] == order
-    spec rests = lineups(pieces, order.size - 1)
+    spec rests = sequences(pieces, order.size - 1)
     prove rests.map(rest => [order[0]] + rest).has(order)
     prove range_list(0, pieces)[order[0]] == order[0]
   }
@@ -46,7 +46,7 @@ pub proof fn count_by_next(concert: Concert, start: [Int]) {
   claim count_from(concert, start)
     == range_list(0, size).sum(next => count_from(concert, start + [next]))
 
-  spec rests = lineups(size, size - start.size - 1)
+  spec rests = sequences(size, size - start.size - 1)
 
   count_by_first(
     size,
@@ -68,7 +68,7 @@ pub proof fn a_fault_leaves_none(concert: Concert, start: [Int]) {
   claim count_from(concert, start) == 0
 
   spec size = concert.pieces.size
-  prove every rest in lineups(size, size - start.size) { not works(concert, start + rest) }
+  prove every rest in sequences(size, size - start.size) { not works(concert, start + rest) }
 }
 
 pub proof fn more_rules(concert: Concert, stricter: Concert, more: [Condition], order: [Int]) {

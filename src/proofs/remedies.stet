@@ -1,46 +1,49 @@
 // Relates the counts that the searches use to the lineups and orders that the advice is about.
 part of remedies
 
-// `bare` is the concert with no casts or rules, and `request` has the conditions that aren't rules.
-spec fn stands_for(dead_end: DeadEnd, bare: Concert, request: [Int]) -> Bool {
+// `bare` is the concert with no casts or rules, and `request_positions` says where the request is
+// among the conditions. It's empty if there's no request.
+spec fn stands_for(dead_end: DeadEnd, bare: Concert, request_positions: [Int]) -> Bool {
   same_slots(dead_end.concert, bare)
     and has_no_dancers(bare)
     and bare.rules.is_empty()
     and every index in 0..dead_end.concert.rules.size {
-      request.has(index) == (index >= dead_end.rule_count)
+      request_positions.has(index) == (index >= dead_end.rule_count)
     }
 }
 
-proof fn counts_lineups(dead_end: DeadEnd, bare: Concert, request: [Int], chosen: [Int]) {
-  require stands_for(dead_end, bare, request)
+proof fn counts_lineups(dead_end: DeadEnd, bare: Concert, request_positions: [Int], chosen: [Int]) {
+  require stands_for(dead_end, bare, request_positions)
 
   spec conditions = dead_end.concert.rules
-  claim (orders_with(bare, conditions, chosen + request) == 0)
+  claim (orders_with(bare, conditions, chosen + request_positions) == 0)
     == not leaves_a_lineup(dead_end, chosen)
 
   prove every lineup: List<Int> {
     if keeps_chosen(dead_end, chosen, lineup) {
-      orders_with(bare, conditions, chosen + request) != 0
+      orders_with(bare, conditions, chosen + request_positions) != 0
     }
   } by {
-    suits_when_kept(dead_end, bare, request, chosen, lineup)
-    requests.none_suits(bare, conditions, chosen + request, lineup)
+    suits_when_kept(dead_end, bare, request_positions, chosen, lineup)
+    requests.none_suits(bare, conditions, chosen + request_positions, lineup)
   }
 
-  prove every lineup in lineups(bare.pieces.size, bare.pieces.size) {
-    if suits(bare, conditions, chosen + request, lineup) { leaves_a_lineup(dead_end, chosen) }
+  prove every lineup in sequences(bare.pieces.size, bare.pieces.size) {
+    if suits(bare, conditions, chosen + request_positions, lineup) {
+      leaves_a_lineup(dead_end, chosen)
+    }
   }
 }
 
 proof fn suits_when_kept(
   dead_end: DeadEnd,
   bare: Concert,
-  request: [Int],
+  request_positions: [Int],
   chosen: [Int],
   lineup: [Int],
 ) {
-  require stands_for(dead_end, bare, request)
-  claim suits(bare, dead_end.concert.rules, chosen + request, lineup)
+  require stands_for(dead_end, bare, request_positions)
+  claim suits(bare, dead_end.concert.rules, chosen + request_positions, lineup)
     == keeps_chosen(dead_end, chosen, lineup)
 }
 
@@ -51,7 +54,7 @@ proof fn fewer_rules_leave_more(concert: Concert, eased: Concert, start: Int, en
   claim orders_without(concert, rule) <= order_count(eased)
 
   spec stricter = Concert { ..concert, rules: concert.rules.without(rule) }
-  prove every order in lineups(concert.pieces.size, concert.pieces.size) {
+  prove every order in sequences(concert.pieces.size, concert.pieces.size) {
     if works(stricter, order) { works(eased, order) }
   } by {
     meaning.casts_are_ignored(stricter, eased, order)

@@ -30,7 +30,7 @@ proof fn count_as_rules(concert: Concert, wishes: [Condition], chosen: [Int], st
   require has_as_rules(concert, wishes, chosen, stricter)
   claim order_count(stricter) == orders_with(concert, wishes, chosen)
 
-  spec all = lineups(concert.pieces.size, concert.pieces.size)
+  spec all = sequences(concert.pieces.size, concert.pieces.size)
   prove every order in all {
     works(stricter, order) == suits(concert, wishes, chosen, order)
   } by {
@@ -49,7 +49,7 @@ proof fn cell_as_rules(
   require has_as_rules(concert, wishes, chosen, stricter)
   claim cell_count(stricter, piece, slot) == cell_with(concert, wishes, chosen, piece, slot)
 
-  spec all = lineups(concert.pieces.size, concert.pieces.size)
+  spec all = sequences(concert.pieces.size, concert.pieces.size)
   prove every order in all {
     works(stricter, order) == suits(concert, wishes, chosen, order)
   } by {
@@ -65,7 +65,7 @@ pub proof fn more_leave_fewer(concert: Concert, wishes: [Condition], few: [Int],
   require every request in few { more.has(request) }
   claim 0 <= orders_with(concert, wishes, more) <= orders_with(concert, wishes, few)
 
-  prove every order in lineups(concert.pieces.size, concert.pieces.size) {
+  prove every order in sequences(concert.pieces.size, concert.pieces.size) {
     if suits(concert, wishes, more, order) { suits(concert, wishes, few, order) }
   }
 }
@@ -73,7 +73,7 @@ pub proof fn more_leave_fewer(concert: Concert, wishes: [Condition], few: [Int],
 pub proof fn none_suits(concert: Concert, wishes: [Condition], chosen: [Int], order: [Int]) {
   claim if orders_with(concert, wishes, chosen) == 0 { not suits(concert, wishes, chosen, order) }
 
-  if works(concert, order) { meaning.is_a_lineup(concert.pieces.size, order) }
+  if works(concert, order) { meaning.is_a_sequence(concert.pieces.size, order) }
 }
 
 proof fn stays_refused(concert: Concert, wishes: [Condition], granted: [Int], request: Int) {
