@@ -62,8 +62,7 @@
   Accents on letters count, but the dot on an i doesn't.
 - These are all one apostrophe: `'`, `‘`, `’`, `‛` (U+201B), the backtick, `´` (U+00B4), `′`
   (U+2032), `＇` (U+FF07), and the letters U+02B9, U+02BB to U+02BF, U+02C8, U+A78B and U+A78C. So
-  are the Greek U+0374, U+1FEF and U+1FFD, which Unicode takes for three of those. A `´` that's
-  beside a letter isn't its accent, so `Jose´` is `Jose`.
+  are the Greek U+0374, U+1FEF and U+1FFD, which Unicode takes for three of those.
 
 ### The report
 - The first line counts only the dancers who are in a piece.
